@@ -1,0 +1,61 @@
+// A slow model of the game, written from the spec's words. It calls nothing of the rules.
+// A cousin is a height from 0 to 5, and a lane lists them from the front.
+
+pub data Model {
+  lanes: List<List<Int>>,
+  holes: Set<Int> = Set(),
+  faces: Set<Int> = Set(),
+  came_back: Set<Int> = Set(),
+}
+
+// Takes the name of a swap.
+pub fn Model.swap(edit self, name: Str) {
+  match name {
+    "stay" => {}
+    "front_row" => @swap_across(0)
+    "middle_row" => @swap_across(1)
+    "back_row" => @swap_across(2)
+    "left_front" => @lanes[0].swap(0, 1)
+    "left_back" => @lanes[0].swap(1, 2)
+    "right_front" => @lanes[1].swap(0, 1)
+    "right_back" => @lanes[1].swap(1, 2)
+    else => panic("not a swap")
+  }
+}
+
+fn Model.swap_across(edit self, row: Int) {
+  left = @lanes[0][row]
+  @lanes[0][row] = @lanes[1][row]
+  @lanes[1][row] = left
+}
+
+// Follows a ray from the camera at the height of each face. Returns the faces in this picture.
+pub fn Model.flash(edit self) -> Set<Int> {
+  var seen = Set<Int>(), looked_through = Set<Int>()
+  for lane in @lanes {
+    for level in 0..6 {
+      var passed = List<Int>()
+      for child in lane {
+        if child < level { continue }
+        if @holes.has(child) {
+          passed.push(child)
+          continue
+        }
+
+        if child == level {
+          _ = seen.add(child)
+          looked_through.extend(passed)
+        }
+
+        break
+      }
+    }
+  }
+
+  @holes = Set.of([0, 1, 2, 3, 4, 5]).difference(seen).difference(looked_through)
+  @faces.add_all(seen)
+  @came_back.add_all(looked_through)
+  seen
+}
+
+pub fn Model.is_won(self) -> Bool { @faces.size == 6 and @holes.is_empty() }
