@@ -3,8 +3,6 @@ import ./rules { Booth, Cousin, Swap }
 
 pub const flash_count = 4
 
-pub type Plan = List<Swap> where it.size <= flash_count
-
 // `booth` is as it was when the flash went, which is after the swap.
 pub data Frame { swap: Swap, booth: Booth }
 
@@ -27,7 +25,9 @@ pub fn Strip.take_picture(edit self, swap: Swap) {
   @now = booth.flashed()
 }
 
-pub fn play(start: Booth, plan: Plan) -> Strip {
+pub fn play(start: Booth, plan: [Swap]) -> Strip {
+  require plan.size <= flash_count
+
   var strip = Strip.new(start)
   for swap in plan { strip.take_picture(swap) }
   strip

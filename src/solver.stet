@@ -1,0 +1,60 @@
+// Solves a seating by playing all 4,096 games from it, through the same `play` as the driver.
+import ./rules { Booth, Swap }
+import ./strip { play }
+
+pub type Plan = [Swap; 4]
+
+// There are eight swaps, so a plan is four digits in base 8.
+const plan_count = 4096
+
+fn numbered_plan(number: Int) -> Plan {
+  require 0 <= number < plan_count
+
+  [
+    Swap.all[number / 512],
+    Swap.all[number / 64 % 8],
+    Swap.all[number / 8 % 8],
+    Swap.all[number % 8],
+  ]
+}
+
+spec fn number_of(plan: Plan) -> Int {
+  Int(plan[0]) * 512 + Int(plan[1]) * 64 + Int(plan[2]) * 8 + Int(plan[3])
+}
+
+fn wins(start: Booth, plan: Plan) -> Bool { play(start, plan).outcome() is :won }
+
+pub fn winning_plans(start: Booth) -> List<Plan> {
+  claim every plan: Plan { result.has(plan) == wins(start, plan) }
+
+  var plans = List<Plan>()
+  for number in 0..plan_count {
+    invariant every plan: Plan {
+      plans.has(plan) == (number_of(plan) < number and wins(start, plan))
+    }
+
+    candidate = numbered_plan(number)
+    prove every plan: Plan { (number_of(plan) == number) == (plan == candidate) }
+    if wins(start, candidate) { plans.push(candidate) }
+  }
+
+  plans
+}
+
+pub type Verdict =
+  | fair  // It can be won, and only by losing somebody for a while.
+  | unwinnable
+  | needs_no_loss
+
+pub fn judge(start: Booth) -> Verdict {
+  claim (result is :unwinnable) == every plan: Plan { not wins(start, plan) }
+  claim if result is :fair {
+    every plan: Plan {
+      if wins(start, plan) { play(start, plan).loses_somebody() }
+    }
+  }
+
+  plans = winning_plans(start)
+  if plans.is_empty() { return :unwinnable }
+  if plans.all(plan => play(start, plan).loses_somebody()) { :fair } else { :needs_no_loss }
+}
