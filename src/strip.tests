@@ -1,24 +1,25 @@
+import ./deals { seated }
 import ./model { Model }
-import ./samples { booth, every_seating }
+import ./samples { every_seating }
 
 test "a line in order of height wins by sitting still, but only after four flashes" {
-  expect play(booth("ABC DEF"), [:stay, :stay, :stay]).outcome() == :unfinished
-  strip = play(booth("ABC DEF"), [:stay, :stay, :stay, :stay])
+  expect play(seated("ABC DEF"), [:stay, :stay, :stay]).outcome() == :unfinished
+  strip = play(seated("ABC DEF"), [:stay, :stay, :stay, :stay])
   expect strip.outcome() == :won and not strip.loses_somebody()
 }
 
 test "every face isn't enough, if somebody ends as a hole" {
-  strip = play(booth("ABC DEF"), [:stay, :stay, :stay, :left_front])
+  strip = play(seated("ABC DEF"), [:stay, :stay, :stay, :left_front])
   expect strip.outcome() == :lost and strip.holes() == [:ada] and strip.unseen() == []
 }
 
 test "six solid children aren't enough, if a face never appeared" {
-  strip = play(booth("ACB DEF"), [:stay, :left_back, :stay, :left_front])
+  strip = play(seated("ACB DEF"), [:stay, :left_back, :stay, :left_front])
   expect strip.outcome() == :lost and strip.holes() == [] and strip.unseen() == [:bo]
 }
 
 test "somebody who was seen earlier may come back at the last flash" {
-  strip = play(booth("ABC DEF"), [:stay, :left_back, :left_back, :left_front])
+  strip = play(seated("ABC DEF"), [:stay, :left_back, :left_back, :left_front])
   expect strip.outcome() == :won and strip.loses_somebody()
 }
 
