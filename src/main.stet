@@ -1,6 +1,69 @@
-// Six Went Into the Booth: a photo booth puzzle.
-import ./rules
+// The driver: reads the command line, and prints or saves what the other modules make.
+import cli
+import io
+import system
+import ./deals
+import ./moves
+import ./solver
+import ./story
+import ./strip
 
-fn main() {
-  for cousin in rules.Cousin.all { Console.print(cousin.title) }
+// Six cousins, four flashes. Before each flash you may swap two neighbours. Anyone hidden behind a
+// taller cousin becomes a hole, until a flash catches a shorter cousin's face through them. Get
+// every face on the strip, and end with six solid children.
+type Command =
+  | deal(deal: deals.Number)  // show who sits where in a deal, from 1 to 67
+  | play(deal: deals.Number, swaps: Swaps)  // play up to four swaps, such as ada-bo, a-b or stay
+  | solve(deal: deals.Number)  // list every way to win a deal
+  | check  // confirm that every deal can be won, and only by losing somebody
+
+type Swaps = List<Text> where it.size <= strip.flash_count, "can't be more than four"
+
+Command is cli.Cli
+
+fn show_deal(number: deals.Number) -> u8 {
+  Console.print("Deal {number}, with heights from 1 (shortest) to 6:")
+  Console.print("{story.seating_plan(deals.deal(number))}            camera")
+  0
+}
+
+fn play(number: deals.Number, swaps: Swaps) -> u8 {
+  game = moves.play_words(deals.deal(number), swaps) catch bad_move {
+    return io.report(2, "booth: {system.unquoted_line(bad_move.message())}")
+  }
+
+  io.print_error(story.tell(game))
+  0
+}
+
+fn solve(number: deals.Number) -> u8 {
+  start = deals.deal(number)
+  for plan in solver.winning_plans(start) {
+    Console.print(moves.words_for(strip.play(start, plan)).join(" "))
+  }
+
+  0
+}
+
+fn check() -> u8 {
+  for number in 1..=deals.count {
+    match solver.judge(deals.deal(number)) {
+      :fair => {}
+      :unwinnable => return io.report(1, "booth: deal {number} can't be won")
+      :needs_no_loss => return io.report(1, "booth: deal {number} can be won with nobody lost")
+    }
+  }
+
+  Console.print("All {deals.count} deals can be won, and none without losing somebody for a while.")
+  0
+}
+
+fn main() -> u8 {
+  command = cli.read<Command>("booth") catch e { return cli.report(e) }
+  match command {
+    :deal(number) => show_deal(number)
+    :play(number, swaps) => play(number, swaps)
+    :solve(number) => solve(number)
+    :check => check()
+  }
 }

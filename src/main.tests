@@ -1,0 +1,91 @@
+// These tests run the real main on a simulated machine.
+import server/scenarios { CommandResult, run_command }
+
+fn with_tool(scene: fn()) { scenarios.run(main, autostart: false, scene) }
+
+test "deal shows the seats" with scenarios {
+  with_tool(() => {
+    expect run_command("deal 1") == CommandResult {
+      stdout: """
+        Deal 1, with heights from 1 (shortest) to 6:
+          back    5 Edie    3 Cleo
+          middle  6 Fitz    4 Dev
+          front   1 Ada     2 Bo
+                    camera
+
+        """,
+    }
+  })
+}
+
+test "play tells the story of a win" with scenarios {
+  with_tool(() => {
+    expect run_command("play 1 dev-fitz cleo-fitz bo-cleo ada-cleo") == CommandResult {
+      stderr: """
+        Flash 1: Dev and Fitz swap. Seen: Ada, Dev, Edie, Bo and Fitz. Cleo is hidden.
+        Flash 2: Cleo and Fitz swap. Seen: Ada, Dev, Edie, Bo and Fitz.
+        Flash 3: Bo and Cleo swap. Seen: Ada, Dev, Edie, Bo and Fitz. Cleo comes back.
+        Flash 4: Ada and Cleo swap. Seen: Cleo, Dev, Edie, Ada, Bo and Fitz.
+          back    5 Edie    6 Fitz
+          middle  4 Dev     2 Bo
+          front   3 Cleo    1 Ada
+        Six went in and six came out. You win.
+
+        """,
+    }
+  })
+}
+
+test "play tells an unfinished game from a lost one" with scenarios {
+  with_tool(() => {
+    expect run_command("play 1 stay") == CommandResult {
+      stderr: """
+        Flash 1: Nobody moves. Seen: Ada, Fitz, Bo and Dev. Edie and Cleo are hidden.
+          back    5 (Edie)  3 (Cleo)
+          middle  6 Fitz    4 Dev
+          front   1 Ada     2 Bo
+        3 flashes to go. Cleo and Edie are holes. No picture of Cleo and Edie.
+
+        """,
+    }
+
+    lost = run_command("play 1 d-f stay stay stay")
+    expect lost.exit_code == 0
+    expect lost.stderr.ends_with("You lose. Cleo is a hole. No picture of Cleo.\n")
+  })
+}
+
+test "what solve prints wins when it's played" with scenarios {
+  with_tool(() => {
+    number = each(1, 30, 67)
+    solutions = run_command("solve {number}").stdout
+    expect not solutions.is_empty()
+    for line in solutions.lines() {
+      expect run_command("play {number} {line}").stderr.ends_with("You win.\n")
+    }
+  })
+}
+
+test "check confirms the deals" with scenarios {
+  with_tool(() => {
+    expect run_command("check") == CommandResult {
+      stdout: "All 67 deals can be won, and none without losing somebody for a while.\n",
+    }
+  })
+}
+
+test "a mistake is explained, and exits with 2" with scenarios {
+  with_tool(() => {
+    for (arguments, message) in [
+      ("deal 0", "DEAL must be 1 to 67 (see --help)"),
+      ("solve 68", "DEAL must be 1 to 67 (see --help)"),
+      ("play 1 stay stay stay stay stay", "SWAPS: can't be more than four (see --help)"),
+      ("play 1 stay a-e", "before flash 2: Ada and Edie aren't neighbours"),
+      ("play 1 a-gus", "before flash 1: there's no cousin called \"gus\""),
+      ("play 1 a-a", "before flash 1: Ada needs someone else to swap with"),
+      ("play 1 ab", "before flash 1: write a swap as two names, such as ada-bo, or as stay"),
+    ] {
+      expect run_command(arguments) == CommandResult { exit_code: 2, stderr: "booth: {message}\n" }
+    }
+  })
+}

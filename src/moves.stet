@@ -1,0 +1,64 @@
+// Swaps as a player writes them: "ada-dev", "a-d" or "stay".
+import ./rules { Booth, Cousin, Swap }
+import ./strip { Strip }
+
+pub type Problem = not_a_swap | unknown_name(Text) | same_cousin(Cousin) | apart(Cousin, Cousin)
+
+pub data BadMove { flash: Int, problem: Problem }
+
+pub fn BadMove.message(self) -> Text {
+  reason = match @problem {
+    :not_a_swap => "write a swap as two names, such as ada-bo, or as stay"
+    :unknown_name(name) => "there's no cousin called \"{name}\""
+    :same_cousin(cousin) => "{cousin.title} needs someone else to swap with"
+    :apart(one, other) => "{one.title} and {other.title} aren't neighbours"
+  }
+
+  "before flash {@flash}: {reason}"
+}
+
+fn parse_cousin(name: Str) -> Cousin {
+  lower = name.lower_ascii()
+  Cousin.all.first_where(cousin => lower == cousin.name or lower == cousin.name[..1])
+    else fail Problem.unknown_name(name)
+}
+
+fn parse_swap(booth: Booth, word: Str) -> Swap {
+  if word.equals_no_case_ascii("stay") { return :stay }
+  (left, some(right)) = word.cut('-') else fail Problem.not_a_swap
+  one = parse_cousin(left)
+  other = parse_cousin(right)
+  if one == other { fail Problem.same_cousin(one) }
+  a = booth.seat_of(one)
+  b = booth.seat_of(other)
+  Swap.all.first_where(swap => swap.first == min(a, b) and swap.second == max(a, b))
+    else fail Problem.apart(one, other)
+}
+
+// Each word is read against the seats as the earlier swaps left them.
+pub fn play_words(start: Booth, words: [Text]) -> Strip {
+  require words.size <= strip.flash_count
+
+  var game = Strip.new(start)
+  for index, word in words {
+    swap = parse_swap(game.now, word) catch problem { fail BadMove { flash: index + 1, problem } }
+    game.take_picture(swap)
+  }
+
+  game
+}
+
+// The two cousins who changed places for this picture, the shorter first.
+pub fn swapped_pair(frame: strip.Frame) -> (Cousin, Cousin)? {
+  if frame.swap is :stay { return none }
+  one = frame.booth.seats[frame.swap.first].cousin
+  other = frame.booth.seats[frame.swap.second].cousin
+  if one.is_taller_than(other) { (other, one) } else { (one, other) }
+}
+
+// The words that would play this strip again.
+pub fn words_for(game: Strip) -> List<Text> {
+  game.frames.map(frame => {
+    if swapped_pair(frame) is some((one, other)) { "{one.name}-{other.name}" } else { "stay" }
+  })
+}
