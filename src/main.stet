@@ -2,6 +2,7 @@
 import cli
 import io
 import system
+import ./album
 import ./deals
 import ./moves
 import ./solver
@@ -13,13 +14,18 @@ import ./strip
 // every face on the strip, and end with six solid children.
 type Command =
   | deal(deal: deals.Number)  // show who sits where in a deal, from 1 to 67
-  | play(deal: deals.Number, swaps: Swaps)  // play up to four swaps, such as ada-bo, a-b or stay
+  | play(deal: deals.Number, swaps: Swaps, Output)  // draw the strip for swaps like ada-bo or stay
   | solve(deal: deals.Number)  // list every way to win a deal
   | check  // confirm that every deal can be won, and only by losing somebody
 
 type Swaps = List<Text> where it.size <= strip.flash_count, "can't be more than four"
 
+data Output {
+  out: cli.FileOrDash?,  // where to write the SVG, or - to print it (default: strip.svg)
+}
+
 Command is cli.Cli
+Output is cli.Cli { out as "-o --out FILE" }
 
 fn show_deal(number: deals.Number) -> u8 {
   Console.print("Deal {number}, with heights from 1 (shortest) to 6:")
@@ -27,11 +33,16 @@ fn show_deal(number: deals.Number) -> u8 {
   0
 }
 
-fn play(number: deals.Number, swaps: Swaps) -> u8 {
+fn play(number: deals.Number, swaps: Swaps, out: Path?) -> u8 {
   game = moves.play_words(deals.deal(number), swaps) catch bad_move {
     return io.report(2, "booth: {system.unquoted_line(bad_move.message())}")
   }
 
+  io.save_or_print(out, add => add(album.svg(number, game))) catch e {
+    return io.report(3, "booth: can't write the strip: {e}")
+  }
+
+  // This goes to standard error, so that it can't end up in a printed SVG.
   io.print_error(story.tell(game))
   0
 }
@@ -62,7 +73,10 @@ fn main() -> u8 {
   command = cli.read<Command>("booth") catch e { return cli.report(e) }
   match command {
     :deal(number) => show_deal(number)
-    :play(number, swaps) => play(number, swaps)
+    :play(number, swaps, output) => {
+      out: Path? = if output.out is some(named) { named.path() } else { "strip.svg" }
+      play(number, swaps, out)
+    }
     :solve(number) => solve(number)
     :check => check()
   }

@@ -1,5 +1,5 @@
 // These tests run the real main on a simulated machine.
-import server/scenarios { CommandResult, run_command }
+import server/scenarios { CommandResult, read_file, run_command }
 
 fn with_tool(scene: fn()) { scenarios.run(main, autostart: false, scene) }
 
@@ -86,6 +86,30 @@ test "a mistake is explained, and exits with 2" with scenarios {
       ("play 1 ab", "before flash 1: write a swap as two names, such as ada-bo, or as stay"),
     ] {
       expect run_command(arguments) == CommandResult { exit_code: 2, stderr: "booth: {message}\n" }
+    }
+  })
+}
+
+test "the strip goes to strip.svg, to a named file or to standard output" with scenarios {
+  with_tool(() => {
+    printed = run_command("play 1 d-f -o -").stdout
+    expect printed.starts_with("<svg ") and printed.ends_with("</svg>\n")
+    expect run_command("play 1 d-f -o mine.svg").stdout == ""
+    expect read_file("mine.svg") == printed and read_file("strip.svg") is none
+    expect run_command("play 1 d-f").stdout == ""
+    expect read_file("strip.svg") == printed
+
+    // A refused swap leaves the last strip alone.
+    expect run_command("play 1 a-e").exit_code == 2
+    expect read_file("strip.svg") == printed
+  })
+}
+
+test "a strip that can't be written exits with 3" with scenarios {
+  with_tool(() => {
+    expect run_command("play 1 -o nowhere/strip.svg") == CommandResult {
+      exit_code: 3,
+      stderr: "booth: can't write the strip: \"nowhere/strip.svg\": no such file or folder\n",
     }
   })
 }

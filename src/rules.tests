@@ -36,3 +36,6 @@ test "one face can bring back two holes, but a hidden face brings back none" {
 }
 
 expect Booth.of([:ada, :bo, :cleo, :dev, :edie, :ada]) is none
+
+// For tests of other modules, which can't otherwise put a hole wherever they like.
+pub fn any_booth(seats: [Sitter; 6]) -> Booth { Booth { seats } }

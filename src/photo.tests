@@ -1,0 +1,51 @@
+import ./rules { Paper }
+import ./samples { every_seating }
+
+// Every way to fill the left lane with uncut cousins, holes and mended cousins. The holes are
+// written straight into the seats, so this includes lanes that no game reaches.
+fn every_lane() -> List<Booth> {
+  var booths = List<Booth>()
+  for start in every_seating() {
+    if not start.seats[3..].map(sitter => Int(sitter.cousin)).is_sorted() { continue }
+    for number in 0..27 {
+      var seats = copy start.seats
+      for row in 0..3 { seats[row].paper = Paper.all[number / 3.pow(row) % 3] }
+      booths.push(rules.any_booth(seats))
+    }
+  }
+
+  booths
+}
+
+// The tests of `shapes` show that a later layer covers a face if it's taller, and otherwise misses
+// it.
+test "in every lane, the faces that the layers leave uncovered are those that the rules see" {
+  booths = every_lane()
+  expect booths.size == 120 * 27
+  for booth in booths {
+    sitters = booth.seats[..3]
+    svg = lane(sitters).into_text()
+    layers = sitters.map(sitter => svg.find_bytes("solid {sitter.cousin.name}"))
+    for row, sitter in sitters {
+      var is_uncovered = layers[row] is not none
+      for other, layer in layers {
+        if layer is some(theirs) and layers[row] is some(mine) and theirs > mine {
+          if sitters[other].cousin.is_taller_than(sitter.cousin) { is_uncovered = false }
+        }
+      }
+
+      expect is_uncovered == (booth.sight(row) is :seen)
+      expect svg.contains("hole {sitter.cousin.name}") == (sitter.paper is :hole)
+    }
+  }
+}
+
+test "coming back changes the smile, and nothing else" {
+  cousin = each(Cousin.all)
+  before = figures.solid(Sitter { cousin, paper: :uncut }).into_text()
+  after = figures.solid(Sitter { cousin, paper: :mended }).into_text()
+  expect before.lines().size == after.lines().size
+  changed = after.lines().filter(line => not before.lines().has(line))
+  expect changed.size == 1 and changed[0].contains("changed-smile")
+  expect not before.contains("changed-smile")
+}
