@@ -1,19 +1,23 @@
 // The whole SVG: the strip, stuck on a page of the family album.
 import markup
 import ./figures
+import ./mother
 import ./pencil
 import ./photo
-import ./rules { Booth }
+import ./rules { Booth, Cousin }
 import ./story
 import ./strip { Frame, Strip, flash_count }
 
 const page_width = 1500
-const page_height = 1010
+const page_height = 1020
 const border = 16
 const strip_left = 30
 const strip_top = 96
 const caption_top = 686
+const footer_top = 812
+const footer_height = 164
 const paper_white = "#fbf6ea"
+const lead_pencil = "#4a4852"
 const white_pencil = "#ece6d8"
 const blue_pencil = "#9fb4d6"
 
@@ -84,6 +88,81 @@ fn captions(game: Strip) -> Html {
   Html.join(written)
 }
 
+// The six as they came out, which is the only place to see what the last flash did. Anyone whose
+// face isn't on the strip has their back turned, so that the page never shows it.
+fn line_up(game: Strip) -> Html {
+  (width, height) = (2 * photo.width + border, footer_height - 2 * border)
+  var cousins = List<Html>(), names = List<Html>()
+  for index, cousin in Cousin.all {
+    sitter = game.now.seats[game.now.seat_of(cousin)]
+    figure = if not sitter.is_solid() {
+      Html.join([figures.gap(cousin, 1.0), figures.cut_edge(cousin)])
+    } else if game.has_face_of(cousin) {
+      figures.solid(sitter)
+    } else {
+      figures.turned_away(cousin)
+    }
+
+    x = 52 + 95 * index + 4 * index * index
+    cousins.push("<g transform='translate({x} {38 - 6 * index}) scale(.84)'>{figure}</g>")
+    names.push(
+      pencil.write(
+        [cousin.title],
+        frame_left(0) + x - 14,
+        footer_top + footer_height - 4,
+        0.75,
+        lead_pencil,
+      )
+    )
+  }
+
+  """
+    {card(strip_left, footer_top, width + 2 * border, footer_height)}
+    <svg x="{frame_left(0)}" y="{footer_top + border}" width="{width}" height="{height}">
+    {photo.curtain(width, height)}{Html.join(cousins.reversed())}</svg>
+    {names}
+    """
+}
+
+const note_left = 800
+const note_width = 650
+const note_line_count = 5
+
+fn note_lines(holes: [Cousin], unseen: [Cousin]) -> List<Text> {
+  pencil.wrap(mother.note(holes, unseen).join(" "), 490)
+}
+
+fn pinned_note(game: Strip) -> Html {
+  lines = note_lines(game.holes(), game.unseen())
+  top = footer_top + 42 + 14 * (note_line_count - lines.size)
+  """
+    <g class="note" transform="rotate(-1.5 {note_left + note_width / 2} {footer_top})">
+    {card(note_left, footer_top, note_width, footer_height + 10)}
+    <path d="M{note_left + 270} {footer_top - 12}l112 2l-3 8l4 7l-3 9l-111-2l3-9l-3-7Z" fill="#e8cf8f" opacity=".75"/>
+    {pencil.write(lines, note_left + 28, top, 1.2, lead_pencil)}</g>
+    """
+}
+
+fn congratulation(game: Strip) -> Html {
+  mended = Cousin.all.filter(cousin => game.now.seats[game.now.seat_of(cousin)].paper is :mended)
+  var written =
+    pencil.write(["Six went in and six came out."], note_left, footer_top + 72, 2.2, white_pencil)
+  if story.sentence(mended, "has a new smile", "have new smiles") is some(remark) {
+    written.add(pencil.write([remark], note_left, footer_top + 120, 1.4, blue_pencil))
+  }
+
+  written
+}
+
+fn footer(game: Strip) -> Html {
+  match game.outcome() {
+    :unfinished =>
+      pencil.write([story.ending(game)], frame_left(0), footer_top + 72, 1.4, white_pencil)
+    :won => Html.join([line_up(game), congratulation(game)])
+    :lost => Html.join([line_up(game), pinned_note(game)])
+  }
+}
+
 pub fn svg(deal: Int, game: Strip) -> Text {
   page: Html = """
     <svg xmlns="http://www.w3.org/2000/svg" width="{page_width}" height="{page_height}" viewBox="0 0 {page_width} {page_height}">
@@ -93,6 +172,7 @@ pub fn svg(deal: Int, game: Strip) -> Text {
     {pencil.write(["deal {deal}"], 1350, 66, 1.6, blue_pencil)}
     {photo_strip(game)}
     {captions(game)}
+    {footer(game)}
     </svg>
 
     """

@@ -91,6 +91,7 @@ fn face(sitter: Sitter) -> Html {
   }
 
   """
+    <g fill="{paper.shade}"><circle cx="-32" cy="45" r="6"/><circle cx="32" cy="45" r="6"/></g>
     <ellipse cy="{face_y}" rx="{face_radius_x}" ry="{face_radius_y}" fill="{paper.skin}"/>
     <path d="{fringe(sitter.cousin)}" fill="{paper.hair}"/>
     <g fill="#e2574c" opacity=".3"><circle cx="-21" cy="51" r="5"/><circle cx="21" cy="51" r="5"/></g>
@@ -108,7 +109,6 @@ pub fn turned_away(cousin: Cousin) -> Html {
     <path d="{path(shapes.outline(cousin))}" transform="translate(3 2)" opacity=".3"/>
     {clothes(cousin)}
     <path d="{path(shapes.head(cousin))}" fill="{paper.hair}"/>
-    <g fill="{paper.shade}"><circle cx="-32" cy="45" r="6"/><circle cx="32" cy="45" r="6"/></g>
     """
 }
 

@@ -44,7 +44,7 @@ test "play tells an unfinished game from a lost one" with scenarios {
           back    5 (Edie)  3 (Cleo)
           middle  6 Fitz    4 Dev
           front   1 Ada     2 Bo
-        3 flashes to go. Cleo and Edie are holes. No picture of Cleo and Edie.
+        3 flashes to go. Cleo and Edie are holes. No picture of Cleo or Edie.
 
         """,
     }

@@ -4,11 +4,11 @@ import ./rules { Booth, Cousin, Sitter }
 import ./strip { Frame, Strip }
 
 // As in "Ada, Bo and Cleo".
-pub fn names(cousins: [Cousin]) -> Text {
+pub fn names(cousins: [Cousin], last_word: Str = "and") -> Text {
   var text = ""
   for index, cousin in cousins {
     if index > 0 {
-      text.add(if index == cousins.size - 1 { " and " } else { ", " })
+      text.add(if index == cousins.size - 1 { " {last_word} " } else { ", " })
     }
 
     text.add(cousin.title)
@@ -63,7 +63,7 @@ pub fn ending(game: Strip) -> Text {
     },
   ]
   if sentence(game.holes(), "is a hole", "are holes") is some(line) { lines.push(line) }
-  if not game.unseen().is_empty() { lines.push("No picture of {names(game.unseen())}.") }
+  if not game.unseen().is_empty() { lines.push("No picture of {names(game.unseen(), "or")}.") }
   lines.join(" ")
 }
 
