@@ -96,7 +96,10 @@ fn line_up(game: Strip) -> Html {
   for index, cousin in Cousin.all {
     sitter = game.now.seats[game.now.seat_of(cousin)]
     figure = if not sitter.is_solid() {
-      Html.join([figures.gap(cousin, 1.0), figures.cut_edge(cousin)])
+      Html.join([
+        figures.gap(cousin, is_lit: false, opacity: 1.0),
+        figures.cut_edge(cousin, is_lit: false),
+      ])
     } else if game.has_face_of(cousin) {
       figures.solid(sitter)
     } else {

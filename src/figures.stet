@@ -116,18 +116,29 @@ pub fn solid(sitter: Sitter) -> Html {
   "<g class='solid {sitter.cousin.name}'>{turned_away(sitter.cousin)}{face(sitter)}</g>"
 }
 
-// The inside of a hole. It goes under any cousin who is seen through the hole.
-pub fn gap(cousin: Cousin, opacity: F64) -> Html {
-  "<path d='{path(shapes.outline(cousin))}' fill='{page_colour}' opacity='{opacity}'/>"
+// The inside of a hole. It goes under any cousin who is seen through the hole. A hole is lit when
+// the flash catches a face through it, or that face would look just like one in front of it.
+pub fn gap(cousin: Cousin, is_lit: Bool, opacity: F64) -> Html {
+  colour = if is_lit { "#fff4c7" } else { page_colour }
+  "<path d='{path(shapes.outline(cousin))}' fill='{colour}' opacity='{opacity}'/>"
 }
 
-// The white core of the paper where the scissors went, and the shadow that it casts.
-pub fn cut_edge(cousin: Cousin) -> Html {
+// The core of the paper where the scissors went, and the shadow that it casts.
+pub fn cut_edge(cousin: Cousin, is_lit: Bool) -> Html {
   outline = path(shapes.outline(cousin))
+  (class, colour) = if is_lit { ("lit hole", "#f5b301") } else { ("hole", "#fffaf0") }
   """
-    <g class="hole {cousin.name}" fill="none" stroke-linejoin="round">
+    <g class="{class} {cousin.name}" fill="none" stroke-linejoin="round">
     <path d="{outline}" transform="translate(1 1)" stroke="#000" stroke-width="3" opacity=".35"/>
-    <path d="{outline}" stroke="#fffaf0" stroke-width="2.5"/>
+    <path d="{outline}" stroke="{colour}" stroke-width="2.5"/>
     </g>
+    """
+}
+
+// The dent that a hole makes in a taller cousin who stands in front of it.
+pub fn dent(cousin: Cousin) -> Html {
+  """
+    <path class="dent {cousin.name}" d="{path(shapes.outline(cousin))}" fill="{page_colour}" fill-opacity=".35"
+    stroke="#fffaf0" stroke-width="2" stroke-dasharray="7 5" stroke-linejoin="round"/>
     """
 }

@@ -2,7 +2,7 @@
 // the back row to the front, and the paper does the hiding.
 import markup
 import ./figures
-import ./rules { Booth, Cousin, Sitter }
+import ./rules { Booth, Cousin, Seat }
 import ./shapes
 
 pub const width = 340
@@ -30,36 +30,50 @@ fn on_floor(cousin: Cousin, figure: Html) -> Html {
   "<g transform='translate(0 {height + 3 - shapes.height(cousin)})'>{figure}</g>"
 }
 
-// Takes the three seats from the front.
-fn lane(sitters: [Sitter]) -> Html {
+fn lane(booth: Booth, front: Seat) -> Html {
   var layers = List<Html>()
-  for sitter in sitters {
-    if not sitter.is_solid() {
-      layers.push(on_floor(sitter.cousin, figures.gap(sitter.cousin, 1.0)))
-    }
+
+  // Tallest first, so that a smaller hole shows inside a larger.
+  holes = [front, front + 1, front + 2]
+    .filter(seat => not booth.seats[seat].is_solid())
+    .sorted_by(seat => -Int(booth.seats[seat].cousin))
+
+  // The curtain is cut before anyone is pasted on it.
+  for seat in holes {
+    cousin = booth.seats[seat].cousin
+    layers.push(on_floor(cousin, figures.gap(cousin, is_lit(booth, seat), 1.0)))
   }
 
-  for row, sitter in reverse sitters {
+  for seat in reverse front..front + 3 {
+    sitter = booth.seats[seat]
     if not sitter.is_solid() {
-      layers.push(on_floor(sitter.cousin, figures.cut_edge(sitter.cousin)))
+      layers.push(on_floor(sitter.cousin, figures.cut_edge(sitter.cousin, is_lit(booth, seat))))
       continue
     }
 
     layers.push(on_floor(sitter.cousin, figures.solid(sitter)))
-    for other in sitters[..row] {
-      if not other.is_solid() and sitter.cousin.is_taller_than(other.cousin) {
-        layers.push(on_floor(other.cousin, figures.gap(other.cousin, shade_on_jumper)))
+    for hole in holes {
+      cousin = booth.seats[hole].cousin
+      if not sitter.cousin.is_taller_than(cousin) { continue }
+      mark = if hole < seat {
+        figures.gap(cousin, is_lit(booth, hole), shade_on_jumper)
+      } else {
+        figures.dent(cousin)
       }
+
+      layers.push(on_floor(cousin, mark))
     }
   }
 
   Html.join(layers)
 }
 
+fn is_lit(booth: Booth, seat: Seat) -> Bool { booth.sight(seat) is :returning }
+
 pub fn picture(booth: Booth) -> Html {
   """
     {curtain(width, height)}
-    <g transform="translate(86)">{lane(booth.seats[..3])}</g>
-    <g transform="translate(254)">{lane(booth.seats[3..])}</g>
+    <g transform="translate(86)">{lane(booth, 0)}</g>
+    <g transform="translate(254)">{lane(booth, 3)}</g>
     """
 }

@@ -1,4 +1,4 @@
-import ./rules { Paper }
+import ./rules { Paper, Sitter }
 import ./samples { every_seating }
 
 // Every way to fill the left lane with uncut cousins, holes and mended cousins. The holes are
@@ -24,7 +24,7 @@ test "in every lane, the faces that the layers leave uncovered are those that th
   expect booths.size == 120 * 27
   for booth in booths {
     sitters = booth.seats[..3]
-    svg = lane(sitters).into_text()
+    svg = lane(booth, 0).into_text()
     layers = sitters.map(sitter => svg.find_bytes("solid {sitter.cousin.name}"))
     for row, sitter in sitters {
       var is_uncovered = layers[row] is not none
@@ -36,6 +36,10 @@ test "in every lane, the faces that the layers leave uncovered are those that th
 
       expect is_uncovered == (booth.sight(row) is :seen)
       expect svg.contains("hole {sitter.cousin.name}") == (sitter.paper is :hole)
+      expect svg.contains("lit hole {sitter.cousin.name}") == (booth.sight(row) is :returning)
+      is_covered =
+        sitters[..row].any(other => other.is_solid() and other.cousin.is_taller_than(sitter.cousin))
+      expect svg.contains("dent {sitter.cousin.name}") == (sitter.paper is :hole and is_covered)
     }
   }
 }
