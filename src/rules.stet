@@ -1,5 +1,4 @@
 // Who sits where in the booth, and what one swap and one flash do to them.
-import arrays
 
 // Shortest first.
 pub table Cousin | title: Str {
@@ -80,7 +79,9 @@ pub fn Booth.of(cousins: [Cousin; 6]) -> Booth? {
     if cousins[..seat].has(cousins[seat]) { return none }
   }
 
-  Booth { seats: arrays.map(cousins, cousin => Sitter { cousin }) }
+  var seats = [Sitter { cousin: :ada }; 6]
+  for seat, cousin in cousins { seats[seat].cousin = cousin }
+  Booth { seats }
 }
 
 pub fn Booth.seat_of(self, cousin: Cousin) -> Seat {
