@@ -23,3 +23,7 @@
 - A flash judges everyone at once, as they were when it went. A hole that comes back hides nobody
   and shows no face until the next flash.
 - A hole keeps its seat and its height, and can be swapped like anyone else.
+- Fewer than four swaps is an unfinished game with blank frames, and not a game that stays put.
+- `play` replaces its output file without asking, but leaves it alone if a swap is refused.
+- In the line-up, a solid cousin whose face isn't on the strip has their back turned.
+- A deal keeps its number. "Easiest" means that it has the most winning plans.
