@@ -21,7 +21,7 @@ type Command =
 type Swaps = List<Text> where it.size <= strip.flash_count, "can't be more than four"
 
 data Output {
-  out: cli.FileOrDash?,  // where to write the SVG, or - to print it (default: strip.svg)
+  out: cli.FileOrDash?,  // where to write the SVG, if not strip.svg
 }
 
 Command is cli.Cli
