@@ -18,6 +18,11 @@ pub type Seat = Int where 0 <= it < 6
 pub fn lane_of(seat: Seat) -> Int { seat / 3 }
 pub fn row_of(seat: Seat) -> Int { seat % 3 }
 
+// The claims below are written with these two, so here is what they mean, seat by seat.
+claim every seat: Seat {
+  lane_of(seat) == [0, 0, 0, 1, 1, 1][seat] and row_of(seat) == [0, 1, 2, 0, 1, 2][seat]
+}
+
 // What may be done before a flash. Staying put swaps a seat with itself.
 pub table Swap | first: Seat | second: Seat {
   stay         | 0           | 0
@@ -50,7 +55,11 @@ pub type Paper =
 
 pub data Sitter { cousin: Cousin, paper: Paper = :uncut }
 
-pub fn Sitter.is_solid(self) -> Bool { @paper is not :hole }
+pub fn Sitter.is_solid(self) -> Bool {
+  claim result == (@paper is :uncut | :mended)
+
+  @paper is not :hole
+}
 
 // What a flash makes of one seat.
 pub type Sight =
@@ -172,6 +181,9 @@ pub fn Booth.flashed(self) -> Booth {
 
 // Those of whom a flash would now make this sight, in the order of their seats.
 pub fn Booth.who_is(self, sight: Sight) -> List<Cousin> {
+  claim every seat in 0..6 { result.has(@seats[seat].cousin) == (@sight(seat) == sight) }
+  claim result.is_empty() == every seat in 0..6 { @sight(seat) != sight }
+
   var cousins = List<Cousin>()
   for seat, sitter in @seats {
     if @sight(seat) == sight { cousins.push(sitter.cousin) }
