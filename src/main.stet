@@ -57,6 +57,9 @@ fn solve(number: deals.Number) -> u8 {
 }
 
 fn check() -> u8 {
+  // It passes exactly when every deal is fair, so it can't leave one out.
+  claim (result == 0) == every number: deals.Number { solver.is_fair(deals.deal(number)) }
+
   for number in 1..=deals.count {
     match solver.judge(deals.deal(number)) {
       :fair => {}

@@ -22,15 +22,28 @@ spec fn number_of(plan: Plan) -> Int {
   Int(plan[0]) * 512 + Int(plan[1]) * 64 + Int(plan[2]) * 8 + Int(plan[3])
 }
 
-fn wins(start: Booth, plan: Plan) -> Bool { play(start, plan).outcome() is :won }
+fn wins(start: Booth, plan: Plan) -> Bool {
+  claim result == (play(start, plan).outcome() == :won)
+
+  play(start, plan).outcome() is :won
+}
 
 pub fn winning_plans(start: Booth) -> List<Plan> {
   claim every plan: Plan { result.has(plan) == wins(start, plan) }
+
+  // No plan is listed twice.
+  claim every a in 0..result.size {
+    every b in 0..a { result[a] != result[b] }
+  }
 
   var plans = List<Plan>()
   for number in 0..plan_count {
     invariant every plan: Plan {
       plans.has(plan) == (number_of(plan) < number and wins(start, plan))
+    }
+
+    invariant every a in 0..plans.size {
+      every b in 0..a { plans[a] != plans[b] }
     }
 
     candidate = numbered_plan(number)
@@ -46,13 +59,18 @@ pub type Verdict =
   | unwinnable
   | needs_no_loss
 
+pub spec fn is_fair(start: Booth) -> Bool {
+  (any plan: Plan { wins(start, plan) }) and every plan: Plan {
+    if wins(start, plan) { play(start, plan).loses_somebody() }
+  }
+}
+
 pub fn judge(start: Booth) -> Verdict {
   claim (result is :unwinnable) == every plan: Plan { not wins(start, plan) }
-  claim if result is :fair {
-    every plan: Plan {
-      if wins(start, plan) { play(start, plan).loses_somebody() }
-    }
-  }
+  claim (result is :needs_no_loss)
+    == any plan: Plan { wins(start, plan) and not play(start, plan).loses_somebody() }
+
+  claim (result is :fair) == is_fair(start)
 
   plans = winning_plans(start)
   if plans.is_empty() { return :unwinnable }
