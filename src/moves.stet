@@ -29,27 +29,54 @@ fn parse_swap(booth: Booth, word: Str) -> Swap {
   one = parse_cousin(left)
   other = parse_cousin(right)
   if one == other { fail Problem.same_cousin(one) }
+  swap_between(booth, one, other) else fail Problem.apart(one, other)
+}
+
+// Returns none unless the two are neighbours.
+fn swap_between(booth: Booth, one: Cousin, other: Cousin) -> Swap? {
+  proved require one != other
+
+  claim (result is not none) == rules.are_neighbours(booth.seat_of(one), booth.seat_of(other))
+  claim if result is some(swap) {
+    booth.swapped(swap).seat_of(one) == booth.seat_of(other)
+      and booth.swapped(swap).seat_of(other) == booth.seat_of(one)
+  }
+
   a = booth.seat_of(one)
   b = booth.seat_of(other)
   Swap.all.first_where(swap => swap.first == min(a, b) and swap.second == max(a, b))
-    else fail Problem.apart(one, other)
 }
 
 // Each word is read against the seats as the earlier swaps left them.
 pub fn play_words(start: Booth, words: [Text]) -> Strip {
   require words.size <= strip.flash_count
 
+  // The driver's game is the one that the solver gets for the same swaps.
+  claim if succeeds {
+    result.frames.size == words.size
+      and result == strip.play(start, result.frames.map(frame => frame.swap))
+  }
+
   var game = Strip.new(start)
   for index, word in words {
+    invariant game.frames.size == index and game.is_played_from(start)
+
     swap = parse_swap(game.now, word) catch problem { fail BadMove { flash: index + 1, problem } }
     game.take_picture(swap)
   }
 
+  proof strip.swaps_decide_the_game(start, game)
   game
 }
 
 // The two cousins who changed places for this picture, the shorter first.
 pub fn swapped_pair(frame: strip.Frame) -> (Cousin, Cousin)? {
+  claim (result is none) == (frame.swap == :stay)
+  claim if result is some((one, other)) {
+    Int(one) < Int(other)
+      and frame.booth.swapped(frame.swap).seat_of(one) == frame.booth.seat_of(other)
+  }
+
   if frame.swap is :stay { return none }
   one = frame.booth.seats[frame.swap.first].cousin
   other = frame.booth.seats[frame.swap.second].cousin

@@ -35,7 +35,7 @@ pub table Swap | first: Seat | second: Seat {
   right_back   | 4           | 5
 }
 
-spec fn are_neighbours(a: Seat, b: Seat) -> Bool {
+pub spec fn are_neighbours(a: Seat, b: Seat) -> Bool {
   (lane_of(a) - lane_of(b)).abs() + (row_of(a) - row_of(b)).abs() == 1
 }
 

@@ -1,4 +1,5 @@
-// Solves a seating by playing all 4,096 games from it, through the same `play` as the driver.
+// Solves a seating by playing all 4,096 games from it with `strip.play`. The driver plays by
+// `moves.play_words`, which is proved to give the same game.
 import ./rules { Booth, Swap }
 import ./strip { play }
 

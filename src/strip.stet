@@ -49,6 +49,13 @@ pub fn play(start: Booth, plan: [Swap]) -> Strip {
   strip
 }
 
+// However a game was put together, it's the one that `play` gives for its swaps.
+pub proof fn swaps_decide_the_game(start: Booth, game: Strip) {
+  require game.is_played_from(start)
+
+  claim game == play(start, game.frames.map(frame => frame.swap))
+}
+
 pub fn Strip.has_face_of(self, cousin: Cousin) -> Bool {
   @frames.any(frame => frame.booth.sight(frame.booth.seat_of(cousin)) is :seen)
 }
