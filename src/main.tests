@@ -1,5 +1,6 @@
 // These tests run the real main on a simulated machine.
 import server/scenarios { CommandResult, read_file, run_command }
+import ./samples { model_of }
 
 fn with_tool(scene: fn()) { scenarios.run(main, autostart: false, scene) }
 
@@ -62,6 +63,18 @@ test "what solve prints wins when it's played" with scenarios {
     expect not solutions.is_empty()
     for line in solutions.lines() {
       expect run_command("play {number} {line}").stderr.ends_with("You win.\n")
+    }
+  })
+}
+
+test "solve prints every way that the model finds to win, once each" with scenarios {
+  set_time_limit(120s)
+  with_tool(() => {
+    for number in 1..=deals.count {
+      ways = model_of(deals.deal(number)).ways_to_win(4).map(words => words.join(" "))
+      solved = run_command("solve {number}")
+      expect solved.exit_code == 0 and solved.stderr == ""
+      expect solved.stdout.lines().map(line => "{line}").sorted() == ways.sorted()
     }
   })
 }

@@ -8,6 +8,13 @@ pub data Model {
   came_back: Set<Int> = Set(),
 }
 
+pub const names: List<Text> = ["Ada", "Bo", "Cleo", "Dev", "Edie", "Fitz"]
+
+const swaps: List<Text> = [
+  "stay", "front_row", "middle_row", "back_row", "left_front", "left_back", "right_front",
+  "right_back",
+]
+
 // Takes the name of a swap.
 pub fn Model.swap(edit self, name: Str) {
   match name {
@@ -59,3 +66,28 @@ pub fn Model.flash(edit self) -> Set<Int> {
 }
 
 pub fn Model.is_won(self) -> Bool { @faces.size == 6 and @holes.is_empty() }
+
+// Those who have changed seats since `before`, shortest first.
+pub fn Model.moved_since(self, before: Model) -> List<Int> {
+  (was, now) = (before.lanes[0] + before.lanes[1], @lanes[0] + @lanes[1])
+  now.filter(child => now.find(child) != was.find(child)).sorted()
+}
+
+// Every way to win in this many more flashes, in the words that a player would type.
+pub fn Model.ways_to_win(self, flashes: Int) -> List<List<Text>> {
+  if flashes == 0 {
+    return if @is_won() { [[]] } else { [] }
+  }
+
+  var ways = List<List<Text>>()
+  for swap in swaps {
+    var next = copy self
+    next.swap(swap)
+    pair = next.moved_since(self).map(child => names[child].lower_ascii())
+    word: Text = if pair.is_empty() { "stay" } else { pair.join("-") }
+    _ = next.flash()
+    for rest in next.ways_to_win(flashes - 1) { ways.push([word] + rest) }
+  }
+
+  ways
+}

@@ -1,4 +1,5 @@
 // Booths for tests.
+import ./model { Model }
 import ./rules { Booth, Cousin }
 
 // All 720 of them.
@@ -11,4 +12,10 @@ pub fn every_seating() -> List<Booth> {
   }
 
   booths
+}
+
+// The model of a game that starts from these seats.
+pub fn model_of(start: Booth) -> Model {
+  order = start.seats.map(sitter => Int(sitter.cousin))
+  Model { lanes: [copy order[..3], copy order[3..]] }
 }

@@ -1,6 +1,6 @@
 import ./deals { seated }
 import ./model { Model }
-import ./samples { every_seating }
+import ./samples { every_seating, model_of }
 
 test "a line in order of height wins by sitting still, but only after four flashes" {
   expect play(seated("ABC DEF"), [:stay, :stay, :stay]).outcome() == :unfinished
@@ -52,8 +52,5 @@ test "every game from every seating agrees with the model" {
   set_time_limit(120s)
   seatings = every_seating()
   expect seatings.size == 720
-  for start in seatings {
-    order = start.seats.map(sitter => Int(sitter.cousin))
-    compare_from(Strip.new(start), Model { lanes: [copy order[..3], copy order[3..]] })
-  }
+  for start in seatings { compare_from(Strip.new(start), model_of(start)) }
 }
