@@ -1,6 +1,9 @@
-// Booths for tests.
+// Booths and games for tests.
+import ./deals
 import ./model { Model }
-import ./rules { Booth, Cousin }
+import ./narrator { Account }
+import ./rules { Booth, Cousin, Swap }
+import ./strip { Strip }
 
 // All 720 of them.
 pub fn every_seating() -> List<Booth> {
@@ -18,4 +21,36 @@ pub fn every_seating() -> List<Booth> {
 pub fn model_of(start: Booth) -> Model {
   order = start.seats.map(sitter => Int(sitter.cousin))
   Model { lanes: [copy order[..3], copy order[3..]] }
+}
+
+pub data Sample { deal: deals.Number, game: Strip }
+
+pub fn Sample.account(self) -> Account {
+  narrator.account(model_of(deals.deal(@deal)), @game.frames.map(frame => "{frame.swap.name}"))
+}
+
+// One game for each way that a game of any deal can stand: how many pictures it has, and who is a
+// hole, has come back or is unseen. Random games would seldom be wins, or near misses.
+pub fn every_ending() -> List<Sample> {
+  var found = Map<List<Int>, Sample>()
+  for deal in 1..=deals.count {
+    collect_endings(edit found, deal, Strip.new(deals.deal(deal)))
+  }
+
+  found.values()
+}
+
+fn collect_endings(edit found: Map<List<Int>, Sample>, deal: deals.Number, game: Strip) {
+  fates = Cousin.all.map(cousin => {
+    2 * Int(game.now.seats[game.now.seat_of(cousin)].paper)
+      + if game.has_face_of(cousin) { 1 } else { 0 }
+  })
+
+  _ = found.get_or_insert_by(fates + [game.frames.size], () => Sample { deal, game })
+  if game.frames.size == 4 { return }
+  for swap in Swap.all {
+    var next = copy game
+    next.take_picture(swap)
+    collect_endings(edit found, deal, next)
+  }
 }
