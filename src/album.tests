@@ -1,6 +1,10 @@
 import ./deals
 import ./moves
+import ./model { Model }
+import ./narrator { Account, seat_label }
+import ./reader
 import ./rules { Swap }
+import ./samples { every_ending }
 
 test "any game can be drawn, with a caption for each picture" (
   number: deals.Number,
@@ -48,5 +52,57 @@ test "the line-up shows holes as holes, and no face that the strip lacks" (
     is_hole = game.holes().has(cousin)
     expect drawn.contains("hole {cousin.name}") == is_hole
     expect drawn.contains("solid {cousin.name}") == not (is_hole or game.unseen().has(cousin))
+  }
+}
+
+// Each lane from the back, as it's written from the top down.
+fn lanes_in_words(booth: Model) -> List<Text> {
+  [0, 1].map(lane => [2, 1, 0].map(row => seat_label(booth, lane, row)).join(" "))
+}
+
+fn expected_caption(account: Account, index: Int) -> List<Text> {
+  if account.flashes.get(index) is some(flash) {
+    return lanes_in_words(flash.booth) + [flash.swap + flash.changes]
+  }
+
+  if index == account.flashes.size { lanes_in_words(account.end) + ["Who swaps next?"] } else { [] }
+}
+
+fn expected_footer(account: Account) -> List<Text> {
+  if account.flashes.size < 4 { return [account.ending()] }
+  if not account.end.is_won() {
+    holes = account.holes().map(child => Cousin.all[child])
+    unseen = account.unseen().map(child => Cousin.all[child])
+    return model.names + [mother.note(holes, unseen).join(" ")]
+  }
+
+  smiles =
+    narrator.remark(account.end.came_back.keys().sorted(), "has a new smile", "have new smiles")
+  model.names + ["Six went in and six came out.", "{smiles.trim()}"]
+}
+
+test "every word on the page is the model's, and is under the picture that it's about" {
+  set_time_limit(120s)
+  for sample in every_ending() {
+    account = sample.account()
+    page = svg(sample.deal, sample.game)
+    written = reader.writings(page).sorted_by(writing => writing.x)
+    windows = reader.windows(page)
+    heading = written.filter(writing => writing.y < windows[0].top).map(writing => writing.text)
+    expect heading == ["Six Went Into the Booth", "deal {sample.deal}"]
+    foot = written.filter(writing => writing.y >= footer_top).map(writing => writing.text)
+    expect foot == expected_footer(account)
+
+    var count = heading.size + foot.size
+    for index, window in windows {
+      caption = written.filter(writing => {
+        window.left <= writing.x < window.right and window.bottom < writing.y < footer_top
+      })
+
+      expect caption.map(writing => writing.text) == expected_caption(account, index)
+      count += caption.size
+    }
+
+    expect count == written.size
   }
 }
