@@ -1,5 +1,6 @@
 // These tests run the real main on a simulated machine.
-import server/scenarios { CommandResult, read_file, run_command }
+import server/scenarios { CommandResult, read_file, run_command, write_file }
+import ./rules { Swap }
 import ./samples { model_of }
 
 fn with_tool(scene: fn()) { scenarios.run(main, autostart: false, scene) }
@@ -16,6 +17,31 @@ test "deal shows the seats" with scenarios {
 
         """,
     }
+  })
+}
+
+test "deal shows the deal that was asked for" with scenarios {
+  with_tool(() => {
+    for number in 1..=deals.count {
+      shown = run_command("deal {number}").stdout
+      expect shown.starts_with("Deal {number},")
+        and shown.contains(story.seating_plan(deals.deal(number)))
+    }
+  })
+}
+
+type Plan = List<Swap> where it.size <= 4
+
+test "play replaces strip.svg with the page for that deal and those swaps" (
+  number: deals.Number,
+  plan: Plan,
+) with scenarios {
+  with_tool(() => {
+    game = strip.play(deals.deal(number), plan)
+    write_file("strip.svg", "an earlier strip")
+    command = ["play {number}"] + moves.words_for(game)
+    expect run_command(command.join(" ")) == CommandResult { stderr: "{story.tell(game)}\n" }
+    expect read_file("strip.svg") == album.svg(number, game)
   })
 }
 
