@@ -55,6 +55,25 @@ test "the line-up shows holes as holes, and no face that the strip lacks" (
   }
 }
 
+test "the pictures are side by side in order, and a frame with no flash has nobody in it" {
+  flashes = each(0..=4)
+  game =
+    moves.play_words(deals.deal(1), ["d-f", "c-f", "b-c", "a-c"].map(word => "{word}")[..flashes])
+  windows = reader.windows(svg(1, game))
+  expect windows.size == 4
+  expect windows[0].left > 0 and windows[3].right < page_width
+  for index, window in windows {
+    expect window.right - window.left == photo.width and window.bottom - window.top == photo.height
+    expect window.top == windows[0].top
+    if index > 0 { expect window.left > windows[index - 1].right }
+    if game.frames.get(index) is some(frame) {
+      expect window.markup.trim() == photo.picture(frame.booth).text()
+    } else {
+      expect not window.markup.contains("<path")
+    }
+  }
+}
+
 // Each lane from the back, as it's written from the top down.
 fn lanes_in_words(booth: Model) -> List<Text> {
   [0, 1].map(lane => [2, 1, 0].map(row => seat_label(booth, lane, row)).join(" "))

@@ -1,3 +1,4 @@
+import ./reader
 import ./rules { Paper, Sitter }
 import ./samples { every_seating }
 
@@ -40,6 +41,26 @@ test "in every lane, the faces that the layers leave uncovered are those that th
       is_covered =
         sitters[..row].any(other => other.is_solid() and other.cousin.is_taller_than(sitter.cousin))
       expect svg.contains("dent {sitter.cousin.name}") == (sitter.paper is :hole and is_covered)
+    }
+  }
+}
+
+test "the right lane is drawn just as the left one is" {
+  for booth in every_lane() {
+    mirror = booth.swapped(:front_row).swapped(:middle_row).swapped(:back_row)
+    expect lane(mirror, 3).text() == lane(booth, 0).text()
+  }
+}
+
+test "everyone is wholly in their own lane's half of the picture" {
+  for booth in every_seating() {
+    lanes = reader.after_each(picture(booth).text(), "<g transform=\"translate")
+    for seat, sitter in booth.seats {
+      [own] =
+        lanes.filter(drawn => drawn.contains("solid {sitter.cousin.name}")) else panic("drawn once")
+      middle = reader.number(reader.between(own, "(", ")"))
+      (left, right) = if seat < 3 { (0, width / 2) } else { (width / 2, width) }
+      expect shapes.outline(sitter.cousin).all(((x, _)) => left < middle + x < right)
     }
   }
 }
