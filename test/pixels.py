@@ -1,8 +1,9 @@
 #!/usr/bin/env python3
-"""Has Chromium draw the built program's strips, and compares the pixels with who it said was seen.
+"""Has Chromium draw the built program's pages, and compares the pixels with the story that it told.
 
-In each picture, everyone who was seen must show every pixel of their face, and taking away everyone
-else must change no pixel. The games are one win and three random games for each deal.
+This file plays the games, and pixels.js has the checks. For each deal, the games are one win, three
+random games and an unfinished one. Every picture is checked. A whole page is slow to draw, so those
+are checked for every fifth deal.
 """
 import json
 import os
@@ -13,95 +14,63 @@ import subprocess
 import sys
 from pathlib import Path
 
-PAGE = """<!doctype html><pre id="verdict"></pre><script>
-const pictures = PICTURES;
+PAGE = """<!doctype html><body style="margin: 0"><div id="desk"></div><pre id="verdict"></pre>
+<script src="pixels.js"></script><script src="games.js"></script>"""
 
-async function pixels(svg) {
-  const image = new Image();
-  image.src = "data:image/svg+xml," + encodeURIComponent(new XMLSerializer().serializeToString(svg));
-  await new Promise((loaded, failed) => { image.onload = loaded; image.onerror = failed; });
-  const context = new OffscreenCanvas(image.width, image.height).getContext("2d", { willReadFrequently: true });
-  context.drawImage(image, 0, 0);
-  return new Uint32Array(context.getImageData(0, 0, image.width, image.height).data.buffer);
-}
-
-// A cousin's skin, with nothing else in the picture: its colour, and where it is.
-const faces = new Map();
-async function wholeFace(frame, cousin) {
-  const lane = cousin.parentNode.parentNode.cloneNode(false);
-  lane.append(cousin.parentNode.cloneNode(true));
-  if (!faces.has(lane.outerHTML)) {
-    const alone = frame.cloneNode(false);
-    alone.append(lane);
-    const [r, g, b] = cousin.querySelector(":scope > ellipse[rx='31']").getAttribute("fill").match(/\\w\\w/g);
-    const skin = parseInt("ff" + b + g + r, 16), places = [];
-    (await pixels(alone)).forEach((pixel, at) => { if (pixel === skin) places.push(at); });
-    faces.set(lane.outerHTML, { skin, places });
-  }
-  return faces.get(lane.outerHTML);
-}
-
-async function fault({ svg, seen }) {
-  const frame = new DOMParser().parseFromString(svg, "image/svg+xml").documentElement;
-  const drawn = await pixels(frame);
-  for (const name of seen) {
-    const { skin, places } = await wholeFace(frame, frame.querySelector(".solid." + name));
-    if (places.length < 500 || places.some(at => drawn[at] !== skin)) return name + " isn't all there";
-  }
-  for (const cousin of frame.querySelectorAll(".solid")) {
-    if (!seen.includes(cousin.classList[1])) cousin.remove();
-  }
-  if ((await pixels(frame)).some((pixel, at) => pixel !== drawn[at])) return "someone unseen shows";
-}
-
-(async () => {
-  const faults = [];
-  for (const picture of pictures) {
-    const found = await fault(picture).catch(String);
-    if (found) faults.push(picture.title + ": " + found);
-  }
-  document.getElementById("verdict").textContent = faults.join("\\n") || pictures.length + " agree";
-})();
-</script>"""
-
-NEIGHBOURS = [(0, 1), (2, 3), (4, 5), (0, 2), (2, 4), (1, 3), (3, 5)]  # As `deal` lists the seats.
+# The seats are numbered as `deal` lists them: the back row first, and left before right.
+NEIGHBOURS = [(0, 1), (2, 3), (4, 5), (0, 2), (2, 4), (1, 3), (3, 5)]
 
 
 def booth(*arguments):
     return subprocess.run([os.environ["PROGRAM"], *arguments], capture_output=True, text=True, check=True)
 
 
-def random_swaps(deal, rng):
-    seats = re.findall(r"\d ([A-Z]\w+)", booth("deal", deal).stdout)
+def random_swaps(start, rng):
+    seats = list(start)
     for _ in range(4):
         a, b = rng.choice(NEIGHBOURS)
         seats[a], seats[b] = seats[b], seats[a]
         yield f"{seats[a]}-{seats[b]}"
 
 
-def pictures():
+def named(pattern, line):
+    """The cousins in the part of the line that the pattern picks out."""
+    found = re.search(pattern, line)
+    return set(re.split(", | and ", found[1].lower())) if found else set()
+
+
+def game(deal, start, swaps):
+    played = booth("play", deal, *swaps, "-o", "-")
+    lines = re.findall(r"^Flash \d: (.*)", played.stderr, re.M)
+    assert len(lines) == len(swaps)
+    seats, flashes = list(start), []
+    for swap, line in zip(swaps, lines):
+        if swap != "stay":
+            a, b = map(seats.index, swap.split("-"))
+            seats[a], seats[b] = seats[b], seats[a]
+        seen = named(r"Seen: (.*?)\.", line)
+        flashes.append([{"name": name, "is_seen": name in seen} for name in seats])
+    return {"title": f"play {deal} {' '.join(swaps)}", "svg": played.stdout, "flashes": flashes}
+
+
+def games():
     rng = random.Random(6)
-    for deal in map(str, range(1, 68)):
+    for number in range(1, 68):
+        deal = str(number)
+        start = re.findall(r"\d ([a-z]+)", booth("deal", deal).stdout.lower().split("\n", 1)[1])
         win = booth("solve", deal).stdout.splitlines()[0].split()
-        for swaps in [win] + [list(random_swaps(deal, rng)) for _ in range(3)]:
-            game = booth("play", deal, *swaps, "-o", "-")
-            frames = re.findall(r'<svg class="frame".*?</svg>', game.stdout, re.S)
-            told = re.findall(r"Seen: (.*?)\.", game.stderr)
-            assert len(frames) == len(told) == 4
-            for flash, (frame, names) in enumerate(zip(frames, told), 1):
-                yield {
-                    "title": f"play {deal} {' '.join(swaps)}, flash {flash}",
-                    "svg": frame.replace("<svg", '<svg xmlns="http://www.w3.org/2000/svg"'),
-                    "seen": re.split(", | and ", names.lower()),
-                }
+        for swaps in [win] + [list(random_swaps(start, rng)) for _ in range(3)] + [win[:number % 4]]:
+            yield game(deal, start, swaps) | {"whole_page": number % 5 == 1}
 
 
 if not shutil.which("chromium"):
     Path(os.environ["SKIP_FILE"]).write_text("there's no chromium to draw the pictures")
     sys.exit()
 
-distinct = list({(each["svg"], tuple(each["seen"])): each for each in pictures()}.values())
-Path("page.html").write_text(PAGE.replace("PICTURES", json.dumps(distinct)))
+played = list(games())
+shutil.copy(Path(__file__).with_name("pixels.js"), "pixels.js")
+Path("games.js").write_text(f"checkAll({json.dumps(played)});")
+Path("page.html").write_text(PAGE)
 page = subprocess.run(
     ["chromium", "--headless", "--no-sandbox", "--disable-gpu", "--user-data-dir=profile",
      "--virtual-time-budget=600000", "--dump-dom", Path("page.html").resolve().as_uri()],
@@ -109,4 +78,4 @@ page = subprocess.run(
 ).stdout
 verdict = re.search(r'<pre id="verdict">(.*?)</pre>', page, re.S)[1]
 print(verdict)
-sys.exit(verdict != f"{len(distinct)} agree")
+sys.exit(verdict != f"{len(played)} agree")
