@@ -4,6 +4,8 @@ function expect(holds, fault) {
   if (!holds) throw new Error(fault);
 }
 
+const parse = svg => new DOMParser().parseFromString(svg, "image/svg+xml").documentElement;
+
 async function pixels(svg) {
   const image = new Image();
   image.src = "data:image/svg+xml," + encodeURIComponent(new XMLSerializer().serializeToString(svg));
@@ -19,10 +21,31 @@ function colour(hex) {
   return parseInt("ff" + b + g + r, 16);
 }
 
-function without(svg, selector) {
+const channels = pixel => [pixel & 255, pixel >>> 8 & 255, pixel >>> 16 & 255];
+const brightness = pixel => ((pixel & 255) + (pixel >>> 8 & 255) + (pixel >>> 16 & 255)) / 3;
+const isDark = pixel => brightness(pixel) < 100;
+const isLight = pixel => brightness(pixel) > 170;
+const isWhite = pixel => channels(pixel).every(level => level > 225);
+
+function isGold(pixel) {
+  const [red, green, blue] = channels(pixel);
+  return red > 220 && green > 150 && green < 200 && blue < 40;
+}
+
+// Whether two drawings are the same, apart from where `isExcused` says that they may differ.
+function isSame(one, other, isExcused = () => false) {
+  for (let at = 0; at < one.length; at++) {
+    if (one[at] !== other[at] && !isExcused(at)) return false;
+  }
+  return true;
+}
+
+// The pixels with some parts taken away. `drawn` is the pixels with them.
+async function pixelsWithout(svg, selector, drawn) {
+  if (!svg.querySelector(selector)) return drawn;
   const rest = svg.cloneNode(true);
   for (const part of rest.querySelectorAll(selector)) part.remove();
-  return rest;
+  return pixels(rest);
 }
 
 // A cousin's skin, with nothing else in the picture: its colour, and where it is.
@@ -47,8 +70,63 @@ async function checkFaces(frame, drawn, seats) {
     expect(places.length >= 500 && places.every(at => drawn[at] === skin), name + " isn't all there");
   }
   const others = seats.filter(seat => seat.is_seen).map(seat => `:not(.${seat.name})`).join("");
-  const rest = await pixels(without(frame, ".solid" + others));
-  expect(rest.every((pixel, at) => pixel === drawn[at]), "someone unseen shows");
+  const rest = await pixelsWithout(frame, ".solid" + others, drawn);
+  expect(isSame(drawn, rest), "someone unseen shows");
+}
+
+// Each cousin alone in each lane, from a first picture, where all six are solid and have their old
+// smiles. `inside` and `around` mark what is within their outline, less and plus a margin.
+const MARGIN = 5;
+const portraits = new Map();
+const portraitOf = seat => portraits.get(seat.name + seat.lane);
+
+async function takePortrait(frame, seat) {
+  const drawn = await pixelsWithout(frame, `:scope > :not(g), .solid:not(.${seat.name})`);
+  const width = frame.width.baseVal.value;
+  const isPaper = at => at >= drawn.length || drawn[at] >>> 24 === 255;  // The feet are out of the picture.
+  const paper = [...drawn.keys()].filter(isPaper);
+  const lanes = new Set(paper.map(at => Math.floor(2 * (at % width) / width)));
+  expect(lanes.size === 1 && lanes.has(seat.lane), seat.name + " is in the wrong lane");
+
+  const edge = paper.filter(at => ![at - 1, at + 1, at - width, at + width].every(isPaper));
+  const around = new Uint8Array(drawn.length);
+  for (const at of edge) {
+    for (let down = -MARGIN; down <= MARGIN; down++) {
+      const middle = Math.max(at + down * width, MARGIN);
+      around.fill(1, middle - MARGIN, middle + MARGIN + 1);
+    }
+  }
+  const inside = paper.filter(at => !around[at]);
+  for (const at of inside) around[at] = 1;
+  portraits.set(seat.name + seat.lane, { drawn, width, edge, inside, around, size: paper.length });
+}
+
+// A hole has its cousin's shape, and the look that README.md gives it.
+function checkHole(drawn, seat, seats) {
+  const { width, edge, inside, size } = portraitOf(seat);
+  const smaller = seats.filter(other => other.lane === seat.lane).map(portraitOf).filter(other => other.size < size);
+  const clear = inside.filter(at => !smaller.some(other => other.around[at]));
+  const isFilled = test => clear.length > 1000 && clear.every(at => test(drawn[at]));
+
+  // The share of the outline that has such a pixel on it or next to it.
+  const steps = [0, -1, 1, -width, width];
+  const edged = test => edge.filter(at => steps.some(step => test(drawn[at + step] ?? 0))).length / edge.length;
+  const looks = {
+    dark: () => isFilled(isDark) && edged(isWhite) === 1,
+    lit: () => isFilled(isLight) && edged(isGold) === 1,
+    dashed: () => edged(isWhite) > 0.5 && edged(isWhite) < 0.8,
+  };
+  expect(looks[seat.hole](), `${seat.name} doesn't show as a ${seat.hole} hole`);
+}
+
+async function checkHoles(frame, drawn, seats) {
+  const holes = seats.filter(seat => seat.hole);
+  for (const seat of holes) checkHole(drawn, seat, seats);
+
+  // Away from the holes, there's only the curtain and the cousins.
+  const uncut = await pixelsWithout(frame, ":scope > g > g > :not(.solid)", drawn);
+  const cuts = holes.map(seat => portraitOf(seat).around);
+  expect(isSame(drawn, uncut, at => cuts.some(cut => cut[at])), "there's a hole too many");
 }
 
 // The whole pixels that an element covers. The page is at the top left of the window.
@@ -96,6 +174,7 @@ async function checkPicture(frame, seats) {
   checked.add(key);
   const drawn = await pixels(frame);
   await checkFaces(frame, drawn, seats);
+  await checkHoles(frame, drawn, seats);
 }
 
 async function checkWholePage(page) {
@@ -105,8 +184,14 @@ async function checkWholePage(page) {
   page.remove();
 }
 
+async function takePortraits({ svg, flashes }) {
+  for (const seat of flashes[0] ?? []) {
+    if (!portraitOf(seat)) await takePortrait(parse(svg).querySelector(".frame"), seat);
+  }
+}
+
 async function checkGame({ svg, flashes, whole_page }) {
-  const page = new DOMParser().parseFromString(svg, "image/svg+xml").documentElement;
+  const page = parse(svg);
   if (whole_page) await checkWholePage(page);
   for (const [index, seats] of flashes.entries()) {
     await checkPicture(page.querySelectorAll(".frame")[index], seats)
@@ -116,6 +201,8 @@ async function checkGame({ svg, flashes, whole_page }) {
 
 async function checkAll(games) {
   const faults = [];
-  for (const game of games) await checkGame(game).catch(error => faults.push(`${game.title}: ${error.message}`));
+  for (const step of [takePortraits, checkGame]) {
+    for (const game of games) await step(game).catch(error => faults.push(`${game.title}: ${error.message}`));
+  }
   document.getElementById("verdict").textContent = faults.join("\n") || games.length + " agree";
 }

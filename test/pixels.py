@@ -12,10 +12,13 @@ import re
 import shutil
 import subprocess
 import sys
+from concurrent.futures import ThreadPoolExecutor
 from pathlib import Path
 
 PAGE = """<!doctype html><body style="margin: 0"><div id="desk"></div><pre id="verdict"></pre>
-<script src="pixels.js"></script><script src="games.js"></script>"""
+<script src="pixels.js"></script><script>checkAll(GAMES)</script>"""
+
+COUSINS = ["ada", "bo", "cleo", "dev", "edie", "fitz"]  # Shortest first.
 
 # The seats are numbered as `deal` lists them: the back row first, and left before right.
 NEIGHBOURS = [(0, 1), (2, 3), (4, 5), (0, 2), (2, 4), (1, 3), (3, 5)]
@@ -39,17 +42,33 @@ def named(pattern, line):
     return set(re.split(", | and ", found[1].lower())) if found else set()
 
 
+def hole_look(seats, at, holes, returning):
+    """How README.md says that this seat's hole looks, if it is one."""
+    name = seats[at]
+    if name not in holes:
+        return None
+    if name in returning:
+        return "lit"
+    in_front = set(seats[at + 2::2]) - holes
+    return "dashed" if any(COUSINS.index(other) > COUSINS.index(name) for other in in_front) else "dark"
+
+
 def game(deal, start, swaps):
     played = booth("play", deal, *swaps, "-o", "-")
     lines = re.findall(r"^Flash \d: (.*)", played.stderr, re.M)
     assert len(lines) == len(swaps)
-    seats, flashes = list(start), []
+    seats, holes, flashes = list(start), set(), []
     for swap, line in zip(swaps, lines):
         if swap != "stay":
             a, b = map(seats.index, swap.split("-"))
             seats[a], seats[b] = seats[b], seats[a]
         seen = named(r"Seen: (.*?)\.", line)
-        flashes.append([{"name": name, "is_seen": name in seen} for name in seats])
+        returning = named(r"([^. ][^.]*) comes? back", line)
+        flashes.append([
+            {"name": name, "lane": at % 2, "is_seen": name in seen, "hole": hole_look(seats, at, holes, returning)}
+            for at, name in enumerate(seats)
+        ])
+        holes = holes - returning | named(r"([^. ][^.]*) (?:is|are) hidden", line)
     return {"title": f"play {deal} {' '.join(swaps)}", "svg": played.stdout, "flashes": flashes}
 
 
@@ -63,19 +82,29 @@ def games():
             yield game(deal, start, swaps) | {"whole_page": number % 5 == 1}
 
 
+def agrees(number, share):
+    """Has a browser check its share of the games, and prints what it finds."""
+    page = Path(f"page-{number}.html").resolve()
+    page.write_text(PAGE.replace("GAMES", json.dumps(share)))
+    checked = subprocess.run(
+        ["chromium", "--headless", "--no-sandbox", "--disable-gpu", f"--user-data-dir=profile-{number}",
+         "--virtual-time-budget=600000", "--dump-dom", page.as_uri()],
+        capture_output=True, text=True, check=True, timeout=300,
+    ).stdout
+    verdict = re.search(r'<pre id="verdict">(.*?)</pre>', checked, re.S)[1]
+    print(verdict)
+    return verdict == f"{len(share)} agree"
+
+
 if not shutil.which("chromium"):
     Path(os.environ["SKIP_FILE"]).write_text("there's no chromium to draw the pictures")
     sys.exit()
 
 played = list(games())
+seats = [seat for each in played for flash in each["flashes"] for seat in flash]
+assert {seat["hole"] for seat in seats} == {None, "lit", "dashed", "dark"}
 shutil.copy(Path(__file__).with_name("pixels.js"), "pixels.js")
-Path("games.js").write_text(f"checkAll({json.dumps(played)});")
-Path("page.html").write_text(PAGE)
-page = subprocess.run(
-    ["chromium", "--headless", "--no-sandbox", "--disable-gpu", "--user-data-dir=profile",
-     "--virtual-time-budget=600000", "--dump-dom", Path("page.html").resolve().as_uri()],
-    capture_output=True, text=True, check=True, timeout=300,
-).stdout
-verdict = re.search(r'<pre id="verdict">(.*?)</pre>', page, re.S)[1]
-print(verdict)
-sys.exit(verdict != f"{len(played)} agree")
+third = len(played) // 3
+with ThreadPoolExecutor() as browsers:
+    verdicts = list(browsers.map(agrees, range(3), [played[:third], played[third:-third], played[-third:]]))
+sys.exit(not all(verdicts))
