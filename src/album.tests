@@ -125,3 +125,21 @@ test "every word on the page is the model's, and is under the picture that it's 
     expect count == written.size
   }
 }
+
+test "the line-up shows each cousin as the model leaves them" {
+  set_time_limit(120s)
+  for sample in every_ending().filter(sample => sample.game.frames.size == 4) {
+    end = sample.account().end
+    drawn = footer(sample.game).into_text()
+    for child, cousin in Cousin.all {
+      is_solid = not end.holes.has(child)
+      is_facing = is_solid and end.faces.has(child)
+      for (paper, came_back) in [(rules.Paper.uncut, false), (rules.Paper.mended, true)] {
+        is_drawn = drawn.contains(figures.solid(rules.Sitter { cousin, paper }).text())
+        expect is_drawn == (is_facing and end.came_back.has(child) == came_back)
+      }
+
+      expect drawn.contains(figures.turned_away(cousin).text()) == is_solid
+    }
+  }
+}

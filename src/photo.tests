@@ -38,6 +38,7 @@ test "in every lane, the faces that the layers leave uncovered are those that th
       expect is_uncovered == (booth.sight(row) is :seen)
       expect svg.contains("hole {sitter.cousin.name}") == (sitter.paper is :hole)
       expect svg.contains("lit hole {sitter.cousin.name}") == (booth.sight(row) is :returning)
+      expect svg.contains(figures.solid(sitter).text()) == sitter.is_solid()
       is_covered =
         sitters[..row].any(other => other.is_solid() and other.cousin.is_taller_than(sitter.cousin))
       expect svg.contains("dent {sitter.cousin.name}") == (sitter.paper is :hole and is_covered)
@@ -73,4 +74,8 @@ test "coming back changes the smile, and nothing else" {
   changed = after.lines().filter(line => not before.lines().has(line))
   expect changed.size == 1 and changed[0].contains("changed-smile")
   expect not before.contains("changed-smile")
+
+  // It's the line of the mouth that changes, and not only its class or its colour.
+  old_line = reader.between(before, "class='smile' d='", "'")
+  expect not reader.between(after, "class='changed-smile' d='", "'").contains(old_line)
 }

@@ -129,6 +129,24 @@ async function checkHoles(frame, drawn, seats) {
   expect(isSame(drawn, uncut, at => cuts.some(cut => cut[at])), "there's a hole too many");
 }
 
+// A face is just as it was in the first picture, unless its owner came back. Then the line of the
+// mouth has moved, by enough to notice, and the rest is the same.
+async function checkSmile(frame, drawn, seat) {
+  const { drawn: before, width } = portraitOf(seat);
+  const { places: skin } = await wholeFace(frame, frame.querySelector(".solid." + seat.name));
+  const rows = [...Map.groupBy(skin, at => Math.floor(at / width)).values()];
+  const face = rows.flatMap(row => Array.from({ length: row.at(-1) - row[0] }, (_, across) => row[0] + across));
+  const changed = face.filter(at => drawn[at] !== before[at]);
+  if (!seat.came_back) return expect(changed.length === 0, seat.name + "'s face has changed");
+
+  const isInk = pixel => brightness(pixel) < 70;
+  const gained = changed.filter(at => isInk(drawn[at]) && !isInk(before[at]));
+  const lost = changed.filter(at => isInk(before[at]) && !isInk(drawn[at]));
+  expect(gained.length >= 10 && lost.length >= 10, seat.name + " has the same old smile");
+  const nose = skin.at(-1) - 22 * width;
+  expect(changed[0] > nose, `more than ${seat.name}'s smile has changed`);
+}
+
 // The whole pixels that an element covers. The page is at the top left of the window.
 function boxOf(element) {
   const { left, top, right, bottom } = element.getBoundingClientRect();
@@ -175,6 +193,7 @@ async function checkPicture(frame, seats) {
   const drawn = await pixels(frame);
   await checkFaces(frame, drawn, seats);
   await checkHoles(frame, drawn, seats);
+  for (const seat of seats.filter(seat => seat.is_seen)) await checkSmile(frame, drawn, seat);
 }
 
 async function checkWholePage(page) {

@@ -57,7 +57,7 @@ def game(deal, start, swaps):
     played = booth("play", deal, *swaps, "-o", "-")
     lines = re.findall(r"^Flash \d: (.*)", played.stderr, re.M)
     assert len(lines) == len(swaps)
-    seats, holes, flashes = list(start), set(), []
+    seats, holes, came_back, flashes = list(start), set(), set(), []
     for swap, line in zip(swaps, lines):
         if swap != "stay":
             a, b = map(seats.index, swap.split("-"))
@@ -65,10 +65,17 @@ def game(deal, start, swaps):
         seen = named(r"Seen: (.*?)\.", line)
         returning = named(r"([^. ][^.]*) comes? back", line)
         flashes.append([
-            {"name": name, "lane": at % 2, "is_seen": name in seen, "hole": hole_look(seats, at, holes, returning)}
+            {
+                "name": name,
+                "lane": at % 2,
+                "is_seen": name in seen,
+                "came_back": name in came_back,
+                "hole": hole_look(seats, at, holes, returning),
+            }
             for at, name in enumerate(seats)
         ])
         holes = holes - returning | named(r"([^. ][^.]*) (?:is|are) hidden", line)
+        came_back |= returning
     return {"title": f"play {deal} {' '.join(swaps)}", "svg": played.stdout, "flashes": flashes}
 
 
@@ -103,6 +110,7 @@ if not shutil.which("chromium"):
 played = list(games())
 seats = [seat for each in played for flash in each["flashes"] for seat in flash]
 assert {seat["hole"] for seat in seats} == {None, "lit", "dashed", "dark"}
+assert {seat["name"] for seat in seats if seat["is_seen"] and seat["came_back"]} == set(COUSINS[1:5])
 shutil.copy(Path(__file__).with_name("pixels.js"), "pixels.js")
 third = len(played) // 3
 with ThreadPoolExecutor() as browsers:
