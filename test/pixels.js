@@ -48,6 +48,8 @@ async function pixelsWithout(svg, selector, drawn) {
   return pixels(rest);
 }
 
+const skinOf = cousin => colour(cousin.querySelector(":scope > ellipse[rx='31']").getAttribute("fill"));
+
 // A cousin's skin, with nothing else in the picture: its colour, and where it is.
 const faces = new Map();
 async function wholeFace(frame, cousin) {
@@ -56,7 +58,7 @@ async function wholeFace(frame, cousin) {
   if (!faces.has(lane.outerHTML)) {
     const alone = frame.cloneNode(false);
     alone.append(lane);
-    const skin = colour(cousin.querySelector(":scope > ellipse[rx='31']").getAttribute("fill")), places = [];
+    const skin = skinOf(cousin), places = [];
     (await pixels(alone)).forEach((pixel, at) => { if (pixel === skin) places.push(at); });
     faces.set(lane.outerHTML, { skin, places });
   }
@@ -184,6 +186,38 @@ async function checkFrames(page, sheet) {
   });
 }
 
+// Every letter stands out from what it's written on, and no two pieces of writing run together.
+async function checkWriting(page, sheet) {
+  const blank = await pixelsWithout(page, "[aria-label]", sheet.drawn);
+  const owners = new Map();
+  for (const writing of page.querySelectorAll("[aria-label]")) {
+    const text = writing.getAttribute("aria-label");
+    expect(writing.children.length === text.replaceAll(" ", "").length, `"${text}" has letters missing`);
+    for (const letter of writing.children) {
+      const places = placesIn(sheet, boxOf(letter));
+      const standsOut = at => Math.abs(brightness(sheet.drawn[at]) - brightness(blank[at])) > 60;
+      expect(places.some(standsOut), `"${text}" can't be read`);
+      expect(places.every(at => (owners.get(at) ?? writing) === writing), `"${text}" runs into other writing`);
+      for (const at of places) owners.set(at, writing);
+    }
+  }
+}
+
+// Over each name in the line-up is that cousin's face, their back or their hole.
+function checkLineUp(page, sheet, looks) {
+  for (const [name, look] of Object.entries(looks)) {
+    const { top, bottom } = windowOf(page.querySelector("svg:not(.frame)"));
+    const label = boxOf(page.querySelector(`[aria-label="${name}" i]`));
+    const middle = (label.left + label.right) >> 1;
+    const over = from => placesIn(sheet, { left: middle - 20, right: middle + 20, top: from, bottom }).map(at => sheet.drawn[at]);
+    const skin = skinOf(page.querySelector(".frame .solid." + name));
+    const skinCount = over(top).filter(pixel => pixel === skin).length;
+    const chest = over(bottom - 10);
+    const shown = skinCount > 400 ? "face" : skinCount > 0 ? "part of a face" : chest.every(isDark) ? "hole" : "back";
+    expect(shown === look, `the line-up has ${name}'s ${shown}, and not their ${look}`);
+  }
+}
+
 const checked = new Set();
 async function checkPicture(frame, seats) {
   // Many games share a picture.
@@ -196,10 +230,12 @@ async function checkPicture(frame, seats) {
   for (const seat of seats.filter(seat => seat.is_seen)) await checkSmile(frame, drawn, seat);
 }
 
-async function checkWholePage(page) {
+async function checkWholePage(page, lineUp) {
   document.getElementById("desk").replaceChildren(page);
   const sheet = { ...boxOf(page), drawn: await pixels(page) };
   await checkFrames(page, sheet);
+  await checkWriting(page, sheet);
+  checkLineUp(page, sheet, lineUp);
   page.remove();
 }
 
@@ -209,9 +245,9 @@ async function takePortraits({ svg, flashes }) {
   }
 }
 
-async function checkGame({ svg, flashes, whole_page }) {
+async function checkGame({ svg, flashes, line_up, whole_page }) {
   const page = parse(svg);
-  if (whole_page) await checkWholePage(page);
+  if (whole_page) await checkWholePage(page, line_up);
   for (const [index, seats] of flashes.entries()) {
     await checkPicture(page.querySelectorAll(".frame")[index], seats)
       .catch(error => expect(false, `flash ${index + 1}: ${error.message}`));

@@ -76,7 +76,14 @@ def game(deal, start, swaps):
         ])
         holes = holes - returning | named(r"([^. ][^.]*) (?:is|are) hidden", line)
         came_back |= returning
-    return {"title": f"play {deal} {' '.join(swaps)}", "svg": played.stdout, "flashes": flashes}
+    faces = {seat["name"] for flash in flashes for seat in flash if seat["is_seen"]}
+    line_up = {name: "hole" if name in holes else "face" if name in faces else "back" for name in COUSINS}
+    return {
+        "title": f"play {deal} {' '.join(swaps)}",
+        "svg": played.stdout,
+        "flashes": flashes,
+        "line_up": line_up if len(swaps) == 4 else {},
+    }
 
 
 def games():
@@ -85,7 +92,10 @@ def games():
         deal = str(number)
         start = re.findall(r"\d ([a-z]+)", booth("deal", deal).stdout.lower().split("\n", 1)[1])
         win = booth("solve", deal).stdout.splitlines()[0].split()
-        for swaps in [win] + [list(random_swaps(start, rng)) for _ in range(3)] + [win[:number % 4]]:
+        plans = [win] + [list(random_swaps(start, rng)) for _ in range(3)] + [win[:number % 4]]
+        if number == 1:  # Cleo comes back too late for a picture, which random games seldom manage.
+            plans.append(["cleo-edie", "bo-ada", "fitz-cleo", "bo-cleo"])
+        for swaps in plans:
             yield game(deal, start, swaps) | {"whole_page": number % 5 == 1}
 
 
@@ -108,9 +118,13 @@ if not shutil.which("chromium"):
     sys.exit()
 
 played = list(games())
+
+# The games have to reach every kind of thing that is checked.
 seats = [seat for each in played for flash in each["flashes"] for seat in flash]
 assert {seat["hole"] for seat in seats} == {None, "lit", "dashed", "dark"}
 assert {seat["name"] for seat in seats if seat["is_seen"] and seat["came_back"]} == set(COUSINS[1:5])
+assert {look for each in played if each["whole_page"] for look in each["line_up"].values()} == {"hole", "face", "back"}
+
 shutil.copy(Path(__file__).with_name("pixels.js"), "pixels.js")
 third = len(played) // 3
 with ThreadPoolExecutor() as browsers:
