@@ -28,20 +28,40 @@ gold when a face is caught through it. Under each picture are the seats, with th
 bottom and holes in brackets. The line-up at the foot shows how the six came out.
 
 ## What's proved
-For the rules library (src/rules.stet and src/strip.stet), which the driver and the solver share:
+The rules library (src/rules.stet and src/strip.stet), for every seating and every plan:
 - The swaps on offer are exactly the pairs of neighbours. One moves nobody else, and no cousin ever
   has two seats.
 - A flash sees exactly the solid cousins with no taller solid cousin in front, and makes holes of
   the other solid ones. A hole comes back exactly when a shorter cousin behind it is seen.
+- A plan is played in order, with one swap and then one flash for each picture.
+- A cousin ends as a hole, or as one who came back, exactly when some flash didn't see them.
 - A strip is won exactly when it has four pictures, each cousin was seen in one, and none is a hole.
 
-And the solver lists exactly the plans that win when they're played.
+The solver and the driver:
+- The solver lists exactly the plans that win, once each.
+- It calls a seating fair exactly when it can be won and every win hides somebody on the way. Its
+  other two verdicts are exact too. `check` exits with 0 exactly when all 67 deals are fair.
+- The driver's game is the one that the solver gets for the same swaps. Two cousins can be swapped
+  exactly when they're neighbours, and it's those two who move.
+
+The proofs are about calls that return, and don't rule out a panic. They start after a player's words
+have been read as names, and stop before anything is worded or drawn. That a game has at most four
+swaps, and that a deal's number is from 1 to 67, is checked at run time.
 
 ## What's only tested
-- Every deal can be won, and only by losing somebody. The solver tries every game of all 67.
-- Playing a plan in order, and telling who was lost: every game from all 720 seatings is compared
-  with a separate model.
-- The picture agrees with the rules. The outlines are checked to nest, and the order of the layers
-  is checked for every possible lane. test/pixels.py has Chromium draw four games of each deal, and
-  checks that each seen face is whole and that nobody unseen changes a pixel.
-- The changed smiles, the captions, the mother's note and the command line.
+- **The deals.** That all 67 are in fact fair: the solver tries every game of each. They're also
+  compared with a copy of the list, so that each keeps its number.
+- **The rules again.** Every game from all 720 seatings is compared with a separate model, and so is
+  what `solve` prints for each deal.
+- **The words.** The story, the seats and captions under each picture, and the mother's note are
+  compared with the model, in one game for each of the 1,083 ways that a game can stand. So are the
+  line-up's faces and smiles. Nothing checks that a letter's strokes look like that letter.
+- **The layers.** The outlines nest, the order of the layers agrees with the rules in every possible
+  lane, and the frames and lanes are in their places.
+- **The pixels.** test/pixels.py has Chromium draw five games of each deal. Each seen face is whole
+  and in its lane, and nobody unseen changes a pixel. Each hole has its cousin's outline, and is
+  dark, dashed or lit as it should be. Only those who came back have a different mouth. For every
+  fifth deal it draws the whole page too: nothing covers a frame, every letter shows, and the line-up
+  matches its names. Without Chromium this is skipped, and then nothing checks that a hole or a
+  letter can be seen.
+- **The command line,** including reading names and saving the strip.
