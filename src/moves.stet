@@ -59,6 +59,7 @@ pub fn play_words(start: Booth, words: [Text]) -> Strip {
 
   var game = Strip.new(start)
   for index, word in words {
+    // The words so far have made a game from `start`, with one picture for each.
     invariant game.frames.size == index and game.is_played_from(start)
 
     swap = parse_swap(game.now, word) catch problem { fail BadMove { flash: index + 1, problem } }

@@ -43,6 +43,7 @@ pub fn winning_plans(start: Booth) -> List<Plan> {
       plans.has(plan) == (number_of(plan) < number and wins(start, plan))
     }
 
+    // Each candidate is new, since those that are listed all have lower numbers.
     invariant every a in 0..plans.size {
       every b in 0..a { plans[a] != plans[b] }
     }
