@@ -23,7 +23,21 @@ fn parse_cousin(name: Str) -> Cousin {
     else fail Problem.unknown_name(name)
 }
 
+// Whether a word asks for this swap: "stay" for staying put, and two names for the swap that puts
+// each of those cousins in the other's seat.
+spec fn asks_for(word: Str, swap: Swap, booth: Booth) -> Bool {
+  if word.equals_no_case_ascii("stay") { return swap == :stay }
+  (left, some(right)) = word.cut('-') else return false
+  (one, other) = (parse_cousin(left), parse_cousin(right)) catch _ { return false }
+  one != other
+    and booth.swapped(swap).seat_of(one) == booth.seat_of(other)
+    and booth.swapped(swap).seat_of(other) == booth.seat_of(one)
+}
+
 fn parse_swap(booth: Booth, word: Str) -> Swap {
+  // It finds the swap that the word asks for, and only fails if there's none.
+  claim every swap: Swap { asks_for(word, swap, booth) == (succeeds and result == swap) }
+
   if word.equals_no_case_ascii("stay") { return :stay }
   (left, some(right)) = word.cut('-') else fail Problem.not_a_swap
   one = parse_cousin(left)
@@ -47,6 +61,13 @@ fn swap_between(booth: Booth, one: Cousin, other: Cousin) -> Swap? {
   Swap.all.first_where(swap => swap.first == min(a, b) and swap.second == max(a, b))
 }
 
+// Whether each word asks for a swap that can be made when its turn comes.
+spec fn can_be_played(words: [Text], booth: Booth) -> Bool {
+  words.is_empty() or any swap: Swap {
+    asks_for(words[0], swap, booth) and can_be_played(words[1..], booth.swapped(swap).flashed())
+  }
+}
+
 // Each word is read against the seats as the earlier swaps left them.
 pub fn play_words(start: Booth, words: [Text]) -> Strip {
   require words.size <= strip.flash_count
@@ -57,10 +78,23 @@ pub fn play_words(start: Booth, words: [Text]) -> Strip {
       and result == strip.play(start, result.frames.map(frame => frame.swap))
   }
 
+  // No game that the rules allow is refused, and each swap is the one that its word asks for.
+  claim succeeds == can_be_played(words, start)
+  claim if succeeds {
+    every index, frame in result.frames {
+      asks_for(words[index], frame.swap, result.booth_before(index, start))
+    }
+  }
+
   var game = Strip.new(start)
   for index, word in words {
     // The words so far have made a game from `start`, with one picture for each.
     invariant game.frames.size == index and game.is_played_from(start)
+    invariant every done, frame in game.frames {
+      asks_for(words[done], frame.swap, game.booth_before(done, start))
+    }
+
+    invariant can_be_played(words, start) == can_be_played(words[index..], game.now)
 
     swap = parse_swap(game.now, word) catch problem { fail BadMove { flash: index + 1, problem } }
     game.take_picture(swap)

@@ -33,7 +33,7 @@ pub spec fn Strip.is_played_from(self, start: Booth) -> Bool {
   }
 }
 
-spec fn Strip.booth_before(self, index: Int, start: Booth) -> Booth {
+pub spec fn Strip.booth_before(self, index: Int, start: Booth) -> Booth {
   if @frames.get(index - 1) is some(previous) { previous.booth.flashed() } else { start }
 }
 
