@@ -1,9 +1,25 @@
 import ./deals { seated }
+import ./model
 
 test "the words for a game play the same game" (number: deals.Number, plan: [Swap; 4]) {
   game = strip.play(deals.deal(number), plan)
   again = play_words(deals.deal(number), words_for(game))
   expect again.frames == game.frames and again.now == game.now
+}
+
+// The claims take `parse_cousin` on trust.
+test "each cousin is known by their name and their initial, and by nothing in between" {
+  for height, name in model.names {
+    for size in 1..=name.size {
+      for typed in [name[..size].lower_ascii(), name[..size].upper_ascii(), "{name[..size]}"] {
+        if size == 1 or size == name.size {
+          expect Int(parse_cousin(typed)) == height
+        } else {
+          expect parse_cousin(typed) fails :unknown_name(_)
+        }
+      }
+    }
+  }
 }
 
 test "names and initials are read in either order and either case" {
