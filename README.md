@@ -40,13 +40,14 @@ The rules library (src/rules.stet and src/strip.stet), for every seating and eve
 The solver and the driver:
 - The solver lists exactly the plans that win, once each.
 - It calls a seating fair exactly when it can be won and every win hides somebody on the way. Its
-  other two verdicts are exact too. `check` exits with 0 exactly when all 67 deals are fair.
-- The driver's game is the one that the solver gets for the same swaps. Two cousins can be swapped
-  exactly when they're neighbours, and it's those two who move.
+  other two verdicts are exact too. `check` passes exactly when all 67 deals are fair.
+- The driver's game is the one that the solver gets for the same swaps. It takes your swaps exactly
+  when each is `stay` or names two cousins who are neighbours by then, and it's those two who move.
 
-The proofs are about calls that return, and don't rule out a panic. They start after a player's words
-have been read as names, and stop before anything is worded or drawn. That a game has at most four
-swaps, and that a deal's number is from 1 to 67, is checked at run time.
+The proofs are about calls that return, and don't rule out a panic. They don't cover which command is
+run, which seating a deal's number stands for, or which cousin a name stands for, and they stop
+before anything is worded or drawn. All of that is only tested. That a game has at most four swaps,
+and that a deal's number is from 1 to 67, is checked at run time.
 
 ## What's only tested
 - **The deals.** That all 67 are in fact fair: the solver tries every game of each. They're also

@@ -90,6 +90,8 @@ pub fn play_words(start: Booth, words: [Text]) -> Strip {
   for index, word in words {
     // The words so far have made a game from `start`, with one picture for each.
     invariant game.frames.size == index and game.is_played_from(start)
+
+    // Each of them got its own swap, and whether the game can be played is now up to the rest.
     invariant every done, frame in game.frames {
       asks_for(words[done], frame.swap, game.booth_before(done, start))
     }
