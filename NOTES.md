@@ -1,17 +1,7 @@
 # Notes
 
 ## Open questions about the spec
-- **When is a face caught "through" a hole?** Here, only when it is inside the outline: its owner is
-  behind the hole, in the same lane, and shorter. A taller cousin looks over the hole, which doesn't
-  count, since the picture has to agree with the rules. So the shortest cousin can never come back.
-  If a taller face counted too, all 67 deals would still be fair, but far easier: they'd have 5,219
-  winning plans between them, where now they have 217.
-- **What is a deal?** Not every seating can be one, as some need no loss and many can't be won. The
-  deals are all the seatings that can be won, but only by losing somebody, less their mirror images.
-  Of the 720 seatings, 134 are like that, 108 need no loss and 478 can't be won.
-- **Does coming back at the fourth flash count?** Here it does. That cousin is a hole in the last
-  picture and solid at the end, so their face has to be in an earlier one. No win of any deal depends
-  on the answer, which only changes how some lost games end.
+None.
 
 ## What must always hold
 1. A cousin is hidden exactly when a taller, solid cousin is in front of them, and is then a hole
@@ -22,14 +12,34 @@
 5. Every deal can be won, and never without losing somebody for a while.
 6. A picture shows the whole face of everyone who the rules say was seen, and nothing of any other.
 7. Those who came back smile differently, and nobody else does.
+8. From any game, if I keep doing what `hint --tell` says, going back where it says to, I win.
+9. I'm told that I can still win exactly when I can. The flash that's blamed is the first after which
+   I couldn't, and the hint, the story, the cross and the note all blame the same one.
+10. I'm told that nothing could save a cousin exactly when no way of playing on from just after that
+    flash leaves them solid, with their face on the strip. What I really played later doesn't count.
+11. Nothing is spoiled unasked. A plain `hint` suggests no new move, and the story and page of an
+    unfinished game never say whether it can be won.
 
 ## Other rules
+- Only a shorter cousin's face is caught through a hole. A taller one looks over it, so Ada can
+  never come back.
+- Coming back at the fourth flash counts. That cousin is a hole in the last picture and solid at the
+  end, so their face has to be in an earlier one.
+- The 67 deals are the seatings that can be won, but only by losing somebody, less their mirror
+  images. None of them ever has `stay` as a good move.
 - A flash judges everyone at once, as they were when it went. A hole that comes back hides nobody
   and shows no face until the next flash.
 - A hole keeps its seat and its height, and can be swapped like anyone else.
 - Fewer than four swaps is an unfinished game with blank frames, and not a game that stays put.
 - `play` replaces its output file without asking, but leaves it alone if a swap is refused. If
   that file is a link, even the default strip.svg, it replaces the file that the link points to.
-- `deal`, `solve` and `check` exit with 101 if they can't print, as on a full disk.
+- `deal`, `hint`, `solve` and `check` exit with 101 if they can't print, as on a full disk.
 - In the line-up, a solid cousin whose face isn't on the strip has their back turned.
 - A deal keeps its number. "Easiest" means that it has the most winning plans.
+- `hint` reads and refuses its deal and swaps as `play` does, and writes no file. It writes moves as
+  `solve` does, however they were typed, and lists cousins shortest first.
+- The best move leaves the most winning plans, and ties go to the first in alphabetical order.
+  `--nudge` names its shorter cousin, and `--tell` wins if both are given. A won game gets neither.
+- The mother's cross is on the white border under the picture that's blamed, and clear of every
+  picture. Her note always fits its card.
+- The key on an unfinished page shows no face, and is the same for every game.
