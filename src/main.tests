@@ -78,7 +78,19 @@ test "play tells an unfinished game from a lost one" with scenarios {
 
     lost = run_command("play 1 d-f stay stay stay")
     expect lost.exit_code == 0
-    expect lost.stderr.ends_with("You lose. Cleo is a hole. No picture of Cleo.\n")
+    expect lost.stderr.ends_with("""
+      You lose. Cleo is a hole. No picture of Cleo.
+      It went wrong at flash 2 (stay). Nothing could save Cleo.
+
+      """)
+  })
+}
+
+test "play explains a game that was lost at the last flash" with scenarios {
+  with_tool(() => {
+    lost = run_command("play 1 d-f c-f b-c stay")
+    expect lost.exit_code == 0 and lost.stdout == ""
+    expect lost.stderr.ends_with("\nIt went wrong at flash 4 (stay). Nothing could save Bo.\n")
   })
 }
 

@@ -73,6 +73,12 @@ pub fn Model.moved_since(self, before: Model) -> List<Int> {
   now.filter(child => now.find(child) != was.find(child)).sorted()
 }
 
+// The swap that has been made since `before`, as a player would type it.
+pub fn Model.word_since(self, before: Model) -> Text {
+  pair = @moved_since(before).map(child => names[child].lower_ascii())
+  if pair.is_empty() { "stay" } else { pair.join("-") }
+}
+
 // Every way to win in this many more flashes, in the words that a player would type.
 pub fn Model.ways_to_win(self, flashes: Int) -> List<List<Text>> {
   if flashes == 0 {
@@ -83,11 +89,25 @@ pub fn Model.ways_to_win(self, flashes: Int) -> List<List<Text>> {
   for swap in swaps {
     var next = copy self
     next.swap(swap)
-    pair = next.moved_since(self).map(child => names[child].lower_ascii())
-    word: Text = if pair.is_empty() { "stay" } else { pair.join("-") }
+    word = next.word_since(self)
     _ = next.flash()
     for rest in next.ways_to_win(flashes - 1) { ways.push([word] + rest) }
   }
 
   ways
+}
+
+// Everyone who ends solid, with their face on the strip, in some way of playing this many more
+// flashes.
+pub fn Model.savable(self, flashes: Int) -> Set<Int> {
+  if flashes == 0 { return @faces.difference(@holes) }
+  var saved = Set<Int>()
+  for swap in swaps {
+    var next = copy self
+    next.swap(swap)
+    _ = next.flash()
+    saved.add_all(next.savable(flashes - 1))
+  }
+
+  saved
 }

@@ -1,8 +1,8 @@
 // What there is to say about a game, going by the model alone. It calls nothing of `story`.
 import ./model { Model, names }
 
-// `booth` is as it was when the flash went.
-pub data Flash { booth: Model, swap: Text, seen: Text, changes: Text }
+// `booth` is as it was when the flash went, and `after` is as the flash left it.
+pub data Flash { booth: Model, after: Model, word: Text, swap: Text, seen: Text, changes: Text }
 pub data Account { flashes: List<Flash>, end: Model }
 
 // Takes the names of the swaps.
@@ -19,6 +19,8 @@ pub fn account(start: Model, swaps: [Text]) -> Account {
     moved = booth.moved_since(before)
     flashes.push(Flash {
       booth,
+      after: now,
+      word: booth.word_since(before),
       swap: if moved.is_empty() { "Nobody moves." } else { "{listed(moved, "and")} swap." },
       seen: "Seen: {listed(by_seat.filter(child => seen.has(child)), "and")}.",
       changes: remark(lost, "is hidden", "are hidden") + remark(found, "comes back", "come back"),
@@ -62,4 +64,22 @@ pub fn Account.ending(self) -> Text {
 
   unseen: Text = if @unseen().is_empty() { "" } else { " No picture of {listed(@unseen(), "or")}." }
   verdict + remark(@holes(), "is a hole", "are holes") + unseen
+}
+
+// The index of the first flash after which there was no way to win.
+pub fn Account.mistake(self) -> Int? {
+  for index, flash in @flashes {
+    if flash.after.ways_to_win(3 - index).is_empty() { return index }
+  }
+
+  none
+}
+
+// What there is to say of a mistake at this index.
+pub fn Account.blame(self, index: Int) -> Text {
+  flash = @flashes[index]
+  savable = flash.after.savable(3 - index)
+  opening = "It went wrong at flash {index + 1} ({flash.word})."
+  if savable.size == 6 { return "{opening} You could save anyone, but not everyone." }
+  "{opening} Nothing could save {listed(everyone.filter(child => not savable.has(child)), "or")}."
 }

@@ -1,6 +1,6 @@
 // Solves a seating by playing all 4,096 games from it with `strip.play`. The driver plays by
 // `moves.play_words`, which is proved to give the same game.
-import ./rules { Booth, Swap }
+import ./rules { Booth, Cousin, Swap }
 import ./strip { play }
 
 pub type Plan = [Swap; 4]
@@ -29,8 +29,11 @@ fn wins(start: Booth, plan: Plan) -> Bool {
   play(start, plan).outcome() is :won
 }
 
-pub fn winning_plans(start: Booth) -> List<Plan> {
-  claim every plan: Plan { result.has(plan) == wins(start, plan) }
+// Those that begin with the swaps in `opening`.
+pub fn winning_plans(start: Booth, opening: [Swap] = []) -> List<Plan> {
+  claim every plan: Plan {
+    result.has(plan) == (plan.starts_with(opening) and wins(start, plan))
+  }
 
   // No plan is listed twice.
   claim every a in 0..result.size {
@@ -40,7 +43,8 @@ pub fn winning_plans(start: Booth) -> List<Plan> {
   var plans = List<Plan>()
   for number in 0..plan_count {
     invariant every plan: Plan {
-      plans.has(plan) == (number_of(plan) < number and wins(start, plan))
+      plans.has(plan)
+        == (number_of(plan) < number and plan.starts_with(opening) and wins(start, plan))
     }
 
     // Each candidate is new, since those that are listed all have lower numbers.
@@ -50,10 +54,24 @@ pub fn winning_plans(start: Booth) -> List<Plan> {
 
     candidate = numbered_plan(number)
     prove every plan: Plan { (number_of(plan) == number) == (plan == candidate) }
-    if wins(start, candidate) { plans.push(candidate) }
+    if candidate.starts_with(opening) and wins(start, candidate) { plans.push(candidate) }
   }
 
   plans
+}
+
+pub fn can_win(start: Booth, opening: [Swap]) -> Bool {
+  not winning_plans(start, opening).is_empty()
+}
+
+// Whether some way of playing on from `opening` saves this cousin, whatever it does to the rest.
+pub fn can_save(start: Booth, opening: [Swap], cousin: Cousin) -> Bool {
+  for number in 0..plan_count {
+    plan = numbered_plan(number)
+    if plan.starts_with(opening) and play(start, plan).saves(cousin) { return true }
+  }
+
+  false
 }
 
 pub type Verdict =

@@ -1,4 +1,5 @@
 // What happened, in words.
+import ./hints
 import ./moves
 import ./rules { Booth, Cousin, Sitter }
 import ./strip { Frame, Strip }
@@ -67,6 +68,19 @@ pub fn ending(game: Strip) -> Text {
   lines.join(" ")
 }
 
+// Returns none if the game hasn't gone wrong.
+fn blame(game: Strip) -> Text? {
+  flash = try hints.wrong_flash(game)
+  doomed = hints.beyond_saving(game, flash)
+  cost: Text = if doomed.is_empty() {
+    "You could save anyone, but not everyone."
+  } else {
+    "Nothing could save {names(doomed, "or")}."
+  }
+
+  "It went wrong at flash {flash} ({moves.words_for(game)[flash - 1]}). {cost}"
+}
+
 pub fn tell(game: Strip) -> Text {
   var text = ""
   for index, frame in game.frames {
@@ -75,5 +89,9 @@ pub fn tell(game: Strip) -> Text {
     text.add("Flash {index + 1}: {lines.join(" ")}\n")
   }
 
-  text + seating_plan(game.now) + ending(game)
+  text.add(seating_plan(game.now) + ending(game))
+
+  // An unfinished game may have gone wrong too, but saying so would spoil it.
+  if game.outcome() is :lost and blame(game) is some(line) { text.add("\n{line}") }
+  text
 }

@@ -20,6 +20,11 @@ test "the story is the model's, however a game stands" {
       expected.push("  {title}  {left.pad_end(10)}{right}")
     }
 
-    expect tell(sample.game) == (expected + [account.ending()]).join("\n")
+    expected.push(account.ending())
+    if account.flashes.size == 4 and not account.end.is_won() {
+      expected.push(account.blame(account.mistake() else panic("a lost game went wrong")))
+    }
+
+    expect tell(sample.game) == expected.join("\n")
   }
 }

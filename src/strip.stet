@@ -7,18 +7,25 @@ pub const flash_count = 4
 pub data Frame { swap: Swap, booth: Booth }
 
 // `now` is the booth as the last flash left it.
-pub type Strip { pub readonly frames: List<Frame>, pub readonly now: Booth }
+pub type Strip {
+  pub readonly start: Booth,
+  pub readonly frames: List<Frame>,
+  pub readonly now: Booth,
+}
   claim @frames.size <= flash_count
 
 pub type Outcome = unfinished | won | lost
 
-pub fn Strip.new(start: Booth) -> Strip { Strip { frames: [], now: start } }
+pub fn Strip.new(start: Booth) -> Strip { Strip { start, frames: [], now: start } }
+
+pub fn Strip.swaps(self) -> List<Swap> { @frames.map(frame => frame.swap) }
 
 pub fn Strip.take_picture(edit self, swap: Swap) {
   require @frames.size < flash_count
 
   claim @frames == old @frames + [Frame { swap, booth: (old @now).swapped(swap) }]
   claim @now == (old @now).swapped(swap).flashed()
+  claim @start == old @start
 
   booth = @now.swapped(swap)
   @frames.push(Frame { swap, booth })
@@ -28,7 +35,7 @@ pub fn Strip.take_picture(edit self, swap: Swap) {
 // Whether this is the game that starts from `start`: each picture is taken after its own swap, of
 // the booth as the flash before left it.
 pub spec fn Strip.is_played_from(self, start: Booth) -> Bool {
-  @now == @booth_before(@frames.size, start) and every index, frame in @frames {
+  @start == start and @now == @booth_before(@frames.size, start) and every index, frame in @frames {
     frame.booth == @booth_before(index, start).swapped(frame.swap)
   }
 }
@@ -66,6 +73,11 @@ spec fn Strip.pictures(self, cousin: Cousin) -> Bool {
       frame.booth.seats[seat].cousin == cousin and frame.booth.sight(seat) == :seen
     }
   }
+}
+
+// Whether this cousin is solid now, with their face on the strip.
+pub fn Strip.saves(self, cousin: Cousin) -> Bool {
+  @now.seats[@now.seat_of(cousin)].is_solid() and @has_face_of(cousin)
 }
 
 pub fn Strip.outcome(self) -> Outcome {
