@@ -1,5 +1,5 @@
 // Where a game went wrong, and how to go on. A move is good if the game can still be won after it.
-import ./rules { Cousin }
+import ./rules { Booth, Cousin, Swap }
 import ./solver { can_save, can_win }
 import ./strip { Strip }
 
@@ -19,4 +19,15 @@ pub fn beyond_saving(game: Strip, flash: Int) -> List<Cousin> {
 
   swaps = game.swaps()
   Cousin.all.filter(cousin => not can_save(game.start, swaps[..flash], cousin))
+}
+
+// The swaps to go on from: those before the wrong flash, or all of them if there's none.
+pub fn kept_swaps(game: Strip) -> List<Swap> {
+  var swaps = game.swaps()
+  if wrong_flash(game) is some(flash) { swaps.truncate(flash - 1) }
+  swaps
+}
+
+pub fn good_moves(start: Booth, opening: [Swap]) -> List<Swap> {
+  Swap.all.filter(swap => can_win(start, opening + [swap]))
 }

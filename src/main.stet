@@ -15,6 +15,7 @@ import ./strip
 type Command =
   | deal(deal: deals.Number)  // show who sits where in a deal, from 1 to 67
   | play(deal: deals.Number, swaps: Swaps, Output)  // draw the strip for swaps like ada-bo or stay
+  | hint(deal: deals.Number, swaps: Swaps)  // say if you can still win, or where it went wrong
   | solve(deal: deals.Number)  // list every way to win a deal
   | check  // confirm that every deal can be won, and only by losing somebody
 
@@ -33,17 +34,24 @@ fn show_deal(number: deals.Number) -> u8 {
   0
 }
 
-fn play(number: deals.Number, swaps: Swaps, out: Path?) -> u8 {
-  game = moves.play_words(deals.deal(number), swaps) catch bad_move {
-    return io.report(2, "booth: {system.unquoted_line(bad_move.message())}")
-  }
+fn refuse(bad_move: moves.BadMove) -> u8 {
+  io.report(2, "booth: {system.unquoted_line(bad_move.message())}")
+}
 
+fn play(number: deals.Number, swaps: Swaps, out: Path?) -> u8 {
+  game = moves.play_words(deals.deal(number), swaps) catch bad_move { return refuse(bad_move) }
   io.save_or_print(out, add => add(album.svg(number, game))) catch e {
     return io.report(3, "booth: can't write the strip: {e}")
   }
 
   // This goes to standard error, so that it can't end up in a printed SVG.
   io.print_error(story.tell(game))
+  0
+}
+
+fn hint(number: deals.Number, swaps: Swaps) -> u8 {
+  game = moves.play_words(deals.deal(number), swaps) catch bad_move { return refuse(bad_move) }
+  Console.print(story.hint(number, game))
   0
 }
 
@@ -80,6 +88,7 @@ fn main() -> u8 {
       out: Path? = if output.out is some(named) { named.path() } else { "strip.svg" }
       play(number, swaps, out)
     }
+    :hint(number, swaps) => hint(number, swaps)
     :solve(number) => solve(number)
     :check => check()
   }

@@ -94,6 +94,44 @@ test "play explains a game that was lost at the last flash" with scenarios {
   })
 }
 
+// What `hint` prints. It has to succeed, say nothing else and leave no strip.
+fn hinted(arguments: Str) -> Text {
+  run = run_command("hint {arguments}")
+  expect run.exit_code == 0 and run.stderr == "" and read_file("strip.svg") is none
+  run.stdout
+}
+
+test "hint says whether the game can be won, or where it went wrong" with scenarios {
+  with_tool(() => {
+    expect hinted("1") == "You can still win.\nGood moves at flash 1: 4 of 8.\n"
+    expect hinted("1 d-f c-f b-c a-c") == "You have already won.\n"
+    expect hinted("1 stay ada-fitz") == """
+      It went wrong at flash 1 (stay). You could save anyone, but not everyone.
+      Go back to: play 1
+      Good moves at flash 1: 4 of 8.
+
+      """
+  })
+}
+
+test "hint refuses what play refuses, in the same words" with scenarios {
+  with_tool(() => {
+    for arguments in [
+      "",
+      "0",
+      "68",
+      "1 stay stay stay stay stay",
+      "1 stay a-e",
+      "1 a-gus",
+      "1 a-a",
+      "1 ab",
+    ] {
+      refused = run_command("hint {arguments}")
+      expect refused.exit_code == 2 and refused == run_command("play {arguments}")
+    }
+  })
+}
+
 test "what solve prints wins when it's played" with scenarios {
   with_tool(() => {
     number = each(1, 30, 67)

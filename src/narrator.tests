@@ -3,7 +3,7 @@ import ./model { Model, names }
 
 // `booth` is as it was when the flash went, and `after` is as the flash left it.
 pub data Flash { booth: Model, after: Model, word: Text, swap: Text, seen: Text, changes: Text }
-pub data Account { flashes: List<Flash>, end: Model }
+pub data Account { start: Model, flashes: List<Flash>, end: Model }
 
 // Takes the names of the swaps.
 pub fn account(start: Model, swaps: [Text]) -> Account {
@@ -27,7 +27,7 @@ pub fn account(start: Model, swaps: [Text]) -> Account {
     })
   }
 
-  Account { flashes, end: now }
+  Account { start, flashes, end: now }
 }
 
 pub fn listed(children: [Int], last_word: Str) -> Text {
@@ -82,4 +82,17 @@ pub fn Account.blame(self, index: Int) -> Text {
   opening = "It went wrong at flash {index + 1} ({flash.word})."
   if savable.size == 6 { return "{opening} You could save anyone, but not everyone." }
   "{opening} Nothing could save {listed(everyone.filter(child => not savable.has(child)), "or")}."
+}
+
+// The lines of a hint.
+pub fn Account.hint(self, deal: Int) -> List<Text> {
+  if @flashes.size == 4 and @end.is_won() { return ["You have already won."] }
+  mistake = @mistake()
+  kept = mistake else @flashes.size
+  from = if kept == 0 { @start } else { @flashes[kept - 1].after }
+  next_moves = from.ways_to_win(4 - kept).map(way => way[0])
+  count = "Good moves at flash {kept + 1}: {Set.of(next_moves).size} of 8."
+  if mistake is none { return ["You can still win.", count] }
+  typed = @flashes[..kept].map(flash => " {flash.word}").join("")
+  [@blame(kept), "Go back to: play {deal}{typed}", count]
 }

@@ -54,3 +54,21 @@ fn collect_endings(edit found: Map<List<Int>, Sample>, deal: deals.Number, game:
     collect_endings(edit found, deal, next)
   }
 }
+
+// Every game of this deal that the model can still win, and every game one move on from those. Any
+// other game is one of these that went wrong, with more moves after it.
+pub fn every_turning(deal: deals.Number) -> List<Sample> {
+  var found = List<Sample>(), waiting: List<Strip> = [Strip.new(deals.deal(deal))]
+  while waiting.pop() is some(game) {
+    sample = Sample { deal, game }
+    found.push(sample)
+    if game.frames.size == 4 or sample.account().mistake() is not none { continue }
+    for swap in Swap.all {
+      var next = copy game
+      next.take_picture(swap)
+      waiting.push(next)
+    }
+  }
+
+  found
+}

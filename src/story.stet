@@ -1,7 +1,7 @@
 // What happened, in words.
 import ./hints
 import ./moves
-import ./rules { Booth, Cousin, Sitter }
+import ./rules { Booth, Cousin, Sitter, Swap }
 import ./strip { Frame, Strip }
 
 // As in "Ada, Bo and Cleo".
@@ -94,4 +94,21 @@ pub fn tell(game: Strip) -> Text {
   // An unfinished game may have gone wrong too, but saying so would spoil it.
   if game.outcome() is :lost and blame(game) is some(line) { text.add("\n{line}") }
   text
+}
+
+pub fn hint(deal: Int, game: Strip) -> Text {
+  if game.outcome() is :won { return "You have already won." }
+  kept = hints.kept_swaps(game)
+  var lines = List<Text>()
+  if blame(game) is some(line) {
+    command = ["play {deal}"] + moves.words_for(game)[..kept.size]
+    lines.push(line)
+    lines.push("Go back to: {command.join(" ")}")
+  } else {
+    lines.push("You can still win.")
+  }
+
+  good = hints.good_moves(game.start, kept)
+  lines.push("Good moves at flash {kept.size + 1}: {good.size} of {Swap.all.size}.")
+  lines.join("\n")
 }

@@ -1,5 +1,7 @@
+import ./deals
+import ./solver
 import ./narrator { seat_label }
-import ./samples { every_ending }
+import ./samples { Sample, every_ending, every_turning }
 
 test "the story is the model's, however a game stands" {
   set_time_limit(120s)
@@ -27,4 +29,29 @@ test "the story is the model's, however a game stands" {
 
     expect tell(sample.game) == expected.join("\n")
   }
+}
+
+test "the hint is the model's, for every good move and every first mistake of every deal" {
+  set_time_limit(120s)
+  deal = each(1..=deals.count)
+  for sample in every_turning(deal) {
+    expect hint(deal, sample.game) == sample.account().hint(deal).join("\n")
+  }
+}
+
+test "what's played after a mistake changes neither the hint nor the blame in the story" (
+  deal: deals.Number,
+  choice: u8,
+  later: [Swap; 4],
+) {
+  start = deals.deal(deal)
+  win = solver.winning_plans(start)[0]
+  game = strip.play(start, win[..choice % 4] + later[choice % 4..])
+  index = Sample { deal, game }.account().mistake() else return
+  told = hint(deal, strip.play(start, game.swaps()[..index + 1]))
+  for size in index + 1..=4 {
+    expect hint(deal, strip.play(start, game.swaps()[..size])) == told
+  }
+
+  expect tell(game).lines().last() == told.lines().first()
 }
