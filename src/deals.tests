@@ -30,6 +30,10 @@ test "every deal can be won, and only by losing somebody" {
   expect solver.judge(deal(each(1..=count))) == :fair
 }
 
+test "no deal ever has stay as a good move" {
+  expect solver.winning_plans(deal(each(1..=count))).all(plan => not plan.has(:stay))
+}
+
 test "the deals have fewer and fewer ways to win" {
   ways = seatings.map(seating => solver.winning_plans(seated(seating)).size)
   expect ways.reversed().is_sorted() and ways.first() == 13 and ways.last() == 1

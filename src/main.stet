@@ -15,7 +15,7 @@ import ./strip
 type Command =
   | deal(deal: deals.Number)  // show who sits where in a deal, from 1 to 67
   | play(deal: deals.Number, swaps: Swaps, Output)  // draw the strip for swaps like ada-bo or stay
-  | hint(deal: deals.Number, swaps: Swaps)  // say if you can still win, or where it went wrong
+  | hint(deal: deals.Number, swaps: Swaps, Help)  // say if you can win, or where it went wrong
   | solve(deal: deals.Number)  // list every way to win a deal
   | check  // confirm that every deal can be won, and only by losing somebody
 
@@ -25,7 +25,13 @@ data Output {
   out: cli.FileOrDash?,  // where to write the SVG, if not strip.svg
 }
 
+data Help {
+  nudge: Bool,  // name the shorter cousin of the best move
+  tell: Bool,   // give the best move
+}
+
 Command is cli.Cli
+Help is cli.Cli
 Output is cli.Cli { out as "-o --out FILE" }
 
 fn show_deal(number: deals.Number) -> u8 {
@@ -49,9 +55,15 @@ fn play(number: deals.Number, swaps: Swaps, out: Path?) -> u8 {
   0
 }
 
-fn hint(number: deals.Number, swaps: Swaps) -> u8 {
+table spoiler(tell: Bool, nudge: Bool) -> story.Spoiler {
+  true  | _     => :whole_move
+  false | true  => :cousin
+  false | false => :nothing
+}
+
+fn hint(number: deals.Number, swaps: Swaps, help: Help) -> u8 {
   game = moves.play_words(deals.deal(number), swaps) catch bad_move { return refuse(bad_move) }
-  Console.print(story.hint(number, game))
+  Console.print(story.hint(number, game, spoiler(help.tell, help.nudge)))
   0
 }
 
@@ -88,7 +100,7 @@ fn main() -> u8 {
       out: Path? = if output.out is some(named) { named.path() } else { "strip.svg" }
       play(number, swaps, out)
     }
-    :hint(number, swaps) => hint(number, swaps)
+    :hint(number, swaps, help) => hint(number, swaps, help)
     :solve(number) => solve(number)
     :check => check()
   }

@@ -1,5 +1,6 @@
 // These tests run the real main on a simulated machine.
 import server/scenarios { CommandResult, read_file, run_command, write_file }
+import ./reader
 import ./rules { Swap }
 import ./samples { model_of }
 
@@ -111,6 +112,45 @@ test "hint says whether the game can be won, or where it went wrong" with scenar
       Good moves at flash 1: 4 of 8.
 
       """
+  })
+}
+
+test "--nudge names a cousin and --tell gives the move, unless the game is won" with scenarios {
+  with_tool(() => {
+    expect hinted("10 --nudge") == "You can still win.\nGood moves at flash 1: 4 of 8.\nMove Bo.\n"
+    expect hinted("16 --nudge --tell")
+      == "You can still win.\nGood moves at flash 1: 2 of 8.\nTry cleo-edie.\n"
+    expect hinted("16 --tell --nudge") == hinted("16 --tell")
+    expect hinted("1 F-D d-a stay --tell") == """
+      It went wrong at flash 2 (ada-dev). Nothing could save Ada or Cleo.
+      Go back to: play 1 dev-fitz
+      Good moves at flash 2: 1 of 8.
+      Try cleo-fitz.
+
+      """
+    expect hinted("1 cleo-dev edie-fitz ada-edie bo-edie --nudge") == """
+      It went wrong at flash 4 (bo-edie). Nothing could save Ada, Cleo or Dev.
+      Go back to: play 1 cleo-dev edie-fitz ada-edie
+      Good moves at flash 4: 1 of 8.
+      Move Ada.
+
+      """
+    expect hinted("1 dev-fitz cleo-fitz bo-cleo ada-cleo --tell") == "You have already won.\n"
+  })
+}
+
+test "doing what --tell says wins, in at most four moves" (number: deals.Number, plan: Plan)
+    with scenarios {
+  with_tool(() => {
+    var typed = (["{number}"] + moves.words_for(strip.play(deals.deal(number), plan))).join(" ")
+    for _ in 0..4 {
+      told = hinted("{typed} --tell")
+      if told == "You have already won.\n" { break }
+      if told.contains("Go back") { typed = reader.between(told, "Go back to: play ", "\n") }
+      typed.add(" {reader.between(told, "Try ", ".")}")
+    }
+
+    expect run_command("play {typed} -o -").stderr.ends_with("You win.\n")
   })
 }
 

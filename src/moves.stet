@@ -120,9 +120,9 @@ pub fn swapped_pair(frame: strip.Frame) -> (Cousin, Cousin)? {
   if one.is_taller_than(other) { (other, one) } else { (one, other) }
 }
 
-// The words that would play this strip again.
-pub fn words_for(game: Strip) -> List<Text> {
-  game.frames.map(frame => {
-    if swapped_pair(frame) is some((one, other)) { "{one.name}-{other.name}" } else { "stay" }
-  })
+pub fn word_for(frame: strip.Frame) -> Text {
+  if swapped_pair(frame) is some((one, other)) { "{one.name}-{other.name}" } else { "stay" }
 }
+
+// The words that would play this strip again.
+pub fn words_for(game: Strip) -> List<Text> { game.frames.map(frame => word_for(frame)) }

@@ -84,14 +84,29 @@ pub fn Account.blame(self, index: Int) -> Text {
   "{opening} Nothing could save {listed(everyone.filter(child => not savable.has(child)), "or")}."
 }
 
-// The lines of a hint.
+// The next move of each way to win, from the last point at which there was one.
+fn Account.winning_moves(self) -> List<Text> {
+  kept = @mistake() else @flashes.size
+  from = if kept == 0 { @start } else { @flashes[kept - 1].after }
+  from.ways_to_win(4 - kept).map(way => way[0])
+}
+
+pub fn Account.best_move(self) -> Text {
+  moves = @winning_moves().sorted()
+  var best = moves[0]
+  for move in moves {
+    if moves.count(other => other == move) > moves.count(other => other == best) { best = move }
+  }
+
+  best
+}
+
+// The lines of a plain hint.
 pub fn Account.hint(self, deal: Int) -> List<Text> {
   if @flashes.size == 4 and @end.is_won() { return ["You have already won."] }
   mistake = @mistake()
   kept = mistake else @flashes.size
-  from = if kept == 0 { @start } else { @flashes[kept - 1].after }
-  next_moves = from.ways_to_win(4 - kept).map(way => way[0])
-  count = "Good moves at flash {kept + 1}: {Set.of(next_moves).size} of 8."
+  count = "Good moves at flash {kept + 1}: {Set.of(@winning_moves()).size} of 8."
   if mistake is none { return ["You can still win.", count] }
   typed = @flashes[..kept].map(flash => " {flash.word}").join("")
   [@blame(kept), "Go back to: play {deal}{typed}", count]

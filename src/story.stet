@@ -78,7 +78,7 @@ fn blame(game: Strip) -> Text? {
     "Nothing could save {names(doomed, "or")}."
   }
 
-  "It went wrong at flash {flash} ({moves.words_for(game)[flash - 1]}). {cost}"
+  "It went wrong at flash {flash} ({moves.word_for(game.frames[flash - 1])}). {cost}"
 }
 
 pub fn tell(game: Strip) -> Text {
@@ -96,7 +96,15 @@ pub fn tell(game: Strip) -> Text {
   text
 }
 
-pub fn hint(deal: Int, game: Strip) -> Text {
+// How much of the best move a hint gives away.
+pub type Spoiler = nothing | cousin | whole_move
+
+fn best_frame(start: Booth, opening: [Swap]) -> Frame {
+  best = hints.best_move(start, opening) else panic("every deal can be won")
+  hints.next_frame(start, opening, best)
+}
+
+pub fn hint(deal: Int, game: Strip, spoiler: Spoiler = :nothing) -> Text {
   if game.outcome() is :won { return "You have already won." }
   kept = hints.kept_swaps(game)
   var lines = List<Text>()
@@ -110,5 +118,15 @@ pub fn hint(deal: Int, game: Strip) -> Text {
 
   good = hints.good_moves(game.start, kept)
   lines.push("Good moves at flash {kept.size + 1}: {good.size} of {Swap.all.size}.")
+  match spoiler {
+    :nothing => {}
+    :cousin => {
+      (shorter, _) = moves.swapped_pair(best_frame(game.start, kept))
+        else panic("no deal has stay as a good move")
+      lines.push("Move {shorter.title}.")
+    }
+    :whole_move => lines.push("Try {moves.word_for(best_frame(game.start, kept))}.")
+  }
+
   lines.join("\n")
 }

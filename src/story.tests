@@ -1,4 +1,5 @@
 import ./deals
+import ./model
 import ./solver
 import ./narrator { seat_label }
 import ./samples { Sample, every_ending, every_turning }
@@ -35,7 +36,20 @@ test "the hint is the model's, for every good move and every first mistake of ev
   set_time_limit(120s)
   deal = each(1..=deals.count)
   for sample in every_turning(deal) {
-    expect hint(deal, sample.game) == sample.account().hint(deal).join("\n")
+    account = sample.account()
+    plain = account.hint(deal).join("\n")
+    expect hint(deal, sample.game) == plain
+    if plain == "You have already won." {
+      expect hint(deal, sample.game, :cousin) == plain
+        and hint(deal, sample.game, :whole_move) == plain
+      continue
+    }
+
+    best = account.best_move()
+    shorter =
+      model.names.first_where(name => best.contains(name.lower_ascii())) else panic("a swap")
+    expect hint(deal, sample.game, :cousin) == "{plain}\nMove {shorter}."
+    expect hint(deal, sample.game, :whole_move) == "{plain}\nTry {best}."
   }
 }
 
@@ -48,9 +62,9 @@ test "what's played after a mistake changes neither the hint nor the blame in th
   win = solver.winning_plans(start)[0]
   game = strip.play(start, win[..choice % 4] + later[choice % 4..])
   index = Sample { deal, game }.account().mistake() else return
-  told = hint(deal, strip.play(start, game.swaps()[..index + 1]))
+  told = hint(deal, strip.play(start, game.swaps()[..index + 1]), :whole_move)
   for size in index + 1..=4 {
-    expect hint(deal, strip.play(start, game.swaps()[..size])) == told
+    expect hint(deal, strip.play(start, game.swaps()[..size]), :whole_move) == told
   }
 
   expect tell(game).lines().last() == told.lines().first()
