@@ -1,6 +1,7 @@
 // The whole SVG: the strip, stuck on a page of the family album.
 import markup
 import ./figures
+import ./hints
 import ./mother
 import ./pencil
 import ./photo
@@ -131,12 +132,12 @@ const note_left = 800
 const note_width = 650
 const note_line_count = 5
 
-fn note_lines(holes: [Cousin], unseen: [Cousin]) -> List<Text> {
-  pencil.wrap(mother.note(holes, unseen).join(" "), 490)
+fn note_lines(holes: [Cousin], unseen: [Cousin], flash: Int) -> List<Text> {
+  pencil.wrap(mother.note(holes, unseen, flash).join(" "), 490)
 }
 
-fn pinned_note(game: Strip) -> Html {
-  lines = note_lines(game.holes(), game.unseen())
+fn pinned_note(game: Strip, flash: Int) -> Html {
+  lines = note_lines(game.holes(), game.unseen(), flash)
   top = footer_top + 42 + 14 * (note_line_count - lines.size)
   """
     <g class="note" transform="rotate(-1.5 {note_left + note_width / 2} {footer_top})">
@@ -144,6 +145,22 @@ fn pinned_note(game: Strip) -> Html {
     <path d="M{note_left + 270} {footer_top - 12}l112 2l-3 8l4 7l-3 9l-111-2l3-9l-3-7Z" fill="#e8cf8f" opacity=".75"/>
     {pencil.write(lines, note_left + 28, top, 1.2, lead_pencil)}</g>
     """
+}
+
+// On the white border, under the middle of this flash's picture. It nearly fills the border's
+// height, and mustn't touch the picture.
+fn cross(flash: Int) -> Html {
+  x = frame_left(flash - 1) + photo.width / 2
+  y = strip_top + border + photo.height + border / 2
+  """
+    <path class="cross" transform="translate({x} {y})" d="M-7-5Q0-1 7 5M6-5Q0-1-7 5" fill="none"
+    stroke="{lead_pencil}" stroke-width="2.6" stroke-linecap="round"/>
+    """
+}
+
+fn mothers_marks(game: Strip) -> Html {
+  flash = hints.wrong_flash(game) else panic("a lost game went wrong somewhere")
+  Html.join([cross(flash), pinned_note(game, flash)])
 }
 
 fn congratulation(game: Strip) -> Html {
@@ -162,7 +179,7 @@ fn footer(game: Strip) -> Html {
     :unfinished =>
       pencil.write([story.ending(game)], frame_left(0), footer_top + 72, 1.4, white_pencil)
     :won => Html.join([line_up(game), congratulation(game)])
-    :lost => Html.join([line_up(game), pinned_note(game)])
+    :lost => Html.join([line_up(game), mothers_marks(game)])
   }
 }
 

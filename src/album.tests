@@ -4,7 +4,7 @@ import ./model { Model }
 import ./narrator { Account, seat_label }
 import ./reader
 import ./rules { Swap }
-import ./samples { every_ending }
+import ./samples { every_ending, every_turning }
 
 test "any game can be drawn, with a caption for each picture" (
   number: deals.Number,
@@ -20,6 +20,7 @@ test "any game can be drawn, with a caption for each picture" (
 
   expect page.contains("Who swaps next?") == (flashes < 4)
   expect page.contains("class=\"note\"") == (game.outcome() is :lost)
+  expect page.contains("class=\"cross\"") == (game.outcome() is :lost)
 }
 
 type Flashes = Int where 0 <= it <= 4
@@ -30,7 +31,9 @@ test "every note that the mother could write fits on her paper" {
   // Fitz is the tallest, so he's always seen and never a hole.
   for holes in 0..32 {
     for unseen in 0..32 {
-      expect note_lines(subset(holes), subset(unseen)).size <= note_line_count
+      for flash in 1..=4 {
+        expect note_lines(subset(holes), subset(unseen), flash).size <= note_line_count
+      }
     }
   }
 }
@@ -92,7 +95,8 @@ fn expected_footer(account: Account) -> List<Text> {
   if not account.end.is_won() {
     holes = account.holes().map(child => Cousin.all[child])
     unseen = account.unseen().map(child => Cousin.all[child])
-    return model.names + [mother.note(holes, unseen).join(" ")]
+    mistake = account.mistake() else panic("a lost game went wrong")
+    return model.names + [mother.note(holes, unseen, mistake + 1).join(" ")]
   }
 
   smiles =
@@ -142,4 +146,32 @@ test "the line-up shows each cousin as the model leaves them" {
       expect drawn.contains(figures.turned_away(cousin).text()) == is_solid
     }
   }
+}
+
+test "the cross, the note and the story blame the model's flash, once the game is over" {
+  set_time_limit(120s)
+  var blamed = Set<Int>()
+  for sample in every_turning(each(1, 30, 67)) {
+    index = sample.account().mistake() else {
+      expect reader.crosses(svg(sample.deal, sample.game)).is_empty()
+      continue
+    }
+
+    var game = copy sample.game
+    while game.frames.size < 4 {
+      expect not svg(sample.deal, game).contains("wrong")
+        and reader.crosses(svg(sample.deal, game)).is_empty()
+      game.take_picture(:stay)
+    }
+
+    page = svg(sample.deal, game)
+    window = reader.windows(page)[index]
+    [(x, y)] = reader.crosses(page) else panic("a lost game has one cross")
+    expect window.left < x < window.right and window.bottom < y < window.bottom + border
+    expect page.contains("wrong in the {["first", "second", "third", "fourth"][index]} picture.")
+    expect story.tell(game).contains("wrong at flash {index + 1} ")
+    _ = blamed.add(index)
+  }
+
+  expect blamed.size == 4
 }

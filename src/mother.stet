@@ -11,8 +11,9 @@ table about_the_hole(cousin: Cousin) -> Str {
   :fitz => "Fitz was supposed to be in charge."
 }
 
-// Takes those who ended as holes, and those whose faces are missing, each shortest first.
-pub fn note(holes: [Cousin], unseen: [Cousin]) -> List<Text> {
+// Takes those who ended as holes, and those whose faces are missing, each shortest first, and the
+// flash that's to blame, from 1 to 4.
+pub fn note(holes: [Cousin], unseen: [Cousin], flash: Int) -> List<Text> {
   var sentences = List<Text>()
   if holes.first() is some(shortest) {
     solid = ["none", "one", "two", "three", "four", "five"][6 - holes.size]
@@ -32,16 +33,23 @@ pub fn note(holes: [Cousin], unseen: [Cousin]) -> List<Text> {
     sentences.push("Not one picture of {story.names(unseen, "or")}. What do I send Nan?")
   }
 
+  sentences.push(
+    "It went wrong in the {["first", "second", "third", "fourth"][flash - 1]} picture."
+  )
   sentences
 }
 
-expect note([:cleo], []) == [
+expect note([:cleo], [], 2) == [
   "I sent in six and got back five.",
   "I had only just done Cleo's hair.",
   "Still, a nice one of everybody.",
+  "It went wrong in the second picture.",
 ]
 
-expect note([:bo, :dev], []).has("There is a draught where Bo and Dev should be.")
+expect note([:bo, :dev], [], 1).has("There is a draught where Bo and Dev should be.")
 
-expect note([], [:bo, :dev])
-  == ["All six back, which is something.", "Not one picture of Bo or Dev. What do I send Nan?"]
+expect note([], [:bo, :dev], 4) == [
+  "All six back, which is something.",
+  "Not one picture of Bo or Dev. What do I send Nan?",
+  "It went wrong in the fourth picture.",
+]

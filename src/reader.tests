@@ -43,3 +43,11 @@ pub fn windows(page: Str) -> List<Window> {
     }
   })
 }
+
+// The middle of each cross.
+pub fn crosses(page: Str) -> List<(Int, Int)> {
+  after_each(page, "class=\"cross\"").map(rest => {
+    [x, y] = between(rest, "translate(", ")").words().list() else panic("an x and a y")
+    (number(x), number(y))
+  })
+}

@@ -218,6 +218,28 @@ function checkLineUp(page, sheet, looks) {
   }
 }
 
+// Only a lost game has a cross. It's in pencil on white paper, under the picture that the story
+// blames. `checkFrames` has seen that it changes no picture.
+async function checkCross(page, sheet, wrongFlash) {
+  const blank = await pixelsWithout(page, ".cross", sheet.drawn);
+  const marked = [];
+  blank.forEach((pixel, at) => { if (pixel !== sheet.drawn[at]) marked.push(at); });
+  if (!wrongFlash) return expect(marked.length === 0, "there's a cross, and the game isn't lost");
+
+  const { left, right, bottom } = windowOf(page.querySelectorAll(".frame")[wrongFlash - 1]);
+  const below = new Set(placesIn(sheet, { left, right, top: bottom + 1, bottom: bottom + 20 }));
+  expect(marked.every(at => below.has(at) && isWhite(blank[at])), "the cross isn't on its picture's border");
+  expect(marked.filter(at => isDark(sheet.drawn[at])).length >= 40, "the cross can't be seen");
+}
+
+// Every letter of the mother's note is on its card.
+async function checkNote(page, sheet) {
+  const blank = await pixelsWithout(page, ".note [aria-label]", sheet.drawn);
+  for (const letter of page.querySelectorAll(".note [aria-label] > *")) {
+    expect(placesIn(sheet, boxOf(letter)).every(at => isWhite(blank[at])), "the note runs off its card");
+  }
+}
+
 const checked = new Set();
 async function checkPicture(frame, seats) {
   // Many games share a picture.
@@ -230,12 +252,14 @@ async function checkPicture(frame, seats) {
   for (const seat of seats.filter(seat => seat.is_seen)) await checkSmile(frame, drawn, seat);
 }
 
-async function checkWholePage(page, lineUp) {
+async function checkWholePage(page, lineUp, wrongFlash) {
   document.getElementById("desk").replaceChildren(page);
   const sheet = { ...boxOf(page), drawn: await pixels(page) };
   await checkFrames(page, sheet);
   await checkWriting(page, sheet);
   checkLineUp(page, sheet, lineUp);
+  await checkCross(page, sheet, wrongFlash);
+  await checkNote(page, sheet);
   page.remove();
 }
 
@@ -245,9 +269,9 @@ async function takePortraits({ svg, flashes }) {
   }
 }
 
-async function checkGame({ svg, flashes, line_up, whole_page }) {
+async function checkGame({ svg, flashes, line_up, wrong_flash, whole_page }) {
   const page = parse(svg);
-  if (whole_page) await checkWholePage(page, line_up);
+  if (whole_page) await checkWholePage(page, line_up, wrong_flash);
   for (const [index, seats] of flashes.entries()) {
     await checkPicture(page.querySelectorAll(".frame")[index], seats)
       .catch(error => expect(false, `flash ${index + 1}: ${error.message}`));

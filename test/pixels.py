@@ -78,11 +78,13 @@ def game(deal, start, swaps):
         came_back |= returning
     faces = {seat["name"] for flash in flashes for seat in flash if seat["is_seen"]}
     line_up = {name: "hole" if name in holes else "face" if name in faces else "back" for name in COUSINS}
+    blame = re.search(r"^It went wrong at flash (\d)", played.stderr, re.M)
     return {
         "title": f"play {deal} {' '.join(swaps)}",
         "svg": played.stdout,
         "flashes": flashes,
         "line_up": line_up if len(swaps) == 4 else {},
+        "wrong_flash": blame and int(blame[1]),
     }
 
 
@@ -95,6 +97,7 @@ def games():
         plans = [win] + [list(random_swaps(start, rng)) for _ in range(3)] + [win[:number % 4]]
         if number == 1:  # Cleo comes back too late for a picture, which random games seldom manage.
             plans.append(["cleo-edie", "bo-ada", "fitz-cleo", "bo-cleo"])
+            plans += [win[:good] + ["stay"] * (4 - good) for good in range(4)]  # A cross by each picture.
         for swaps in plans:
             yield game(deal, start, swaps) | {"whole_page": number % 5 == 1}
 
@@ -124,6 +127,7 @@ seats = [seat for each in played for flash in each["flashes"] for seat in flash]
 assert {seat["hole"] for seat in seats} == {None, "lit", "dashed", "dark"}
 assert {seat["name"] for seat in seats if seat["is_seen"] and seat["came_back"]} == set(COUSINS[1:5])
 assert {look for each in played if each["whole_page"] for look in each["line_up"].values()} == {"hole", "face", "back"}
+assert {each["wrong_flash"] for each in played if each["whole_page"]} == {None, 1, 2, 3, 4}
 
 shutil.copy(Path(__file__).with_name("pixels.js"), "pixels.js")
 third = len(played) // 3
