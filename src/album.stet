@@ -174,10 +174,23 @@ fn congratulation(game: Strip) -> Html {
   written
 }
 
+// It takes nothing from the game, so it can't give anything away.
+fn key() -> Html {
+  lines: List<Text> = [
+    "From shortest to tallest, they are {story.names(Cousin.all)}.",
+    "A name in brackets is a hole.",
+    "Dashes outline a hole that is behind a taller, solid cousin.",
+    "A hole turns gold, and comes back, when a face is caught through it.",
+  ]
+  pencil.write(lines, frame_left(0), footer_top + 112, 1.0, blue_pencil)
+}
+
 fn footer(game: Strip) -> Html {
   match game.outcome() {
-    :unfinished =>
-      pencil.write([story.ending(game)], frame_left(0), footer_top + 72, 1.4, white_pencil)
+    :unfinished => Html.join([
+      pencil.write([story.ending(game)], frame_left(0), footer_top + 72, 1.4, white_pencil),
+      key(),
+    ])
     :won => Html.join([line_up(game), congratulation(game)])
     :lost => Html.join([line_up(game), mothers_marks(game)])
   }

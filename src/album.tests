@@ -90,8 +90,12 @@ fn expected_caption(account: Account, index: Int) -> List<Text> {
   if index == account.flashes.size { lanes_in_words(account.end) + ["Who swaps next?"] } else { [] }
 }
 
+const key_words = "From shortest to tallest, they are Ada, Bo, Cleo, Dev, Edie and Fitz. "
+  + "A name in brackets is a hole. Dashes outline a hole that is behind a taller, solid cousin. "
+  + "A hole turns gold, and comes back, when a face is caught through it."
+
 fn expected_footer(account: Account) -> List<Text> {
-  if account.flashes.size < 4 { return [account.ending()] }
+  if account.flashes.size < 4 { return [account.ending(), key_words] }
   if not account.end.is_won() {
     holes = account.holes().map(child => Cousin.all[child])
     unseen = account.unseen().map(child => Cousin.all[child])
@@ -174,4 +178,18 @@ test "the cross, the note and the story blame the model's flash, once the game i
   }
 
   expect blamed.size == 4
+}
+
+test "an unfinished page has the key, and nothing but handwriting in its foot" (
+  number: deals.Number,
+  plan: [Swap; 4],
+  flashes: Flashes,
+) {
+  game = strip.play(deals.deal(number), plan[..flashes])
+  expect svg(number, game).contains(key_words) == (flashes < 4)
+  if flashes == 4 { return }
+  drawn = footer(game).into_text()
+  letters = (story.ending(game) + key_words).replace(" ", "").size
+  expect drawn.ends_with(key().text())
+  expect drawn.count("<") == letters + 2 * drawn.count("aria-label")
 }

@@ -3,7 +3,7 @@
 
 This file plays the games, and pixels.js has the checks. For each deal, the games are one win, three
 random games and an unfinished one. Every picture is checked. A whole page is slow to draw, so those
-are checked for every fifth deal.
+are checked for every fifth deal. The first deal also has a game that goes wrong at each flash.
 """
 import json
 import os
