@@ -62,6 +62,8 @@ table spoiler(tell: Bool, nudge: Bool) -> story.Spoiler {
 }
 
 fn hint(number: deals.Number, swaps: Swaps, help: Help) -> u8 {
+  claim never uses files
+
   game = moves.play_words(deals.deal(number), swaps) catch bad_move { return refuse(bad_move) }
   Console.print(story.hint(number, game, spoiler(help.tell, help.nudge)))
   0

@@ -60,15 +60,37 @@ pub fn winning_plans(start: Booth, opening: [Swap] = []) -> List<Plan> {
   plans
 }
 
+// Whether some way of playing on from `opening` wins.
+pub spec fn is_winnable(start: Booth, opening: [Swap]) -> Bool {
+  any plan: Plan { plan.starts_with(opening) and wins(start, plan) }
+}
+
 pub fn can_win(start: Booth, opening: [Swap]) -> Bool {
+  claim result == is_winnable(start, opening)
+
   not winning_plans(start, opening).is_empty()
 }
 
 // Whether some way of playing on from `opening` saves this cousin, whatever it does to the rest.
+pub spec fn is_savable(start: Booth, opening: [Swap], cousin: Cousin) -> Bool {
+  any plan: Plan {
+    plan.starts_with(opening) and play(start, plan).saves(cousin)
+  }
+}
+
 pub fn can_save(start: Booth, opening: [Swap], cousin: Cousin) -> Bool {
+  claim result == is_savable(start, opening, cousin)
+
   for number in 0..plan_count {
-    plan = numbered_plan(number)
-    if plan.starts_with(opening) and play(start, plan).saves(cousin) { return true }
+    invariant every plan: Plan {
+      if number_of(plan) < number and plan.starts_with(opening) {
+        not play(start, plan).saves(cousin)
+      }
+    }
+
+    candidate = numbered_plan(number)
+    prove every plan: Plan { (number_of(plan) == number) == (plan == candidate) }
+    if candidate.starts_with(opening) and play(start, candidate).saves(cousin) { return true }
   }
 
   false

@@ -77,6 +77,8 @@ spec fn Strip.pictures(self, cousin: Cousin) -> Bool {
 
 // Whether this cousin is solid now, with their face on the strip.
 pub fn Strip.saves(self, cousin: Cousin) -> Bool {
+  claim result == (paper_of(@now, cousin) != :hole and @pictures(cousin))
+
   @now.seats[@now.seat_of(cousin)].is_solid() and @has_face_of(cousin)
 }
 
