@@ -110,11 +110,11 @@ pub proof fn doing_as_told_wins(start: Booth, swaps: [Swap]) {
   spec fourth = told(start, third)
   claim fourth.size == flash_count and play(start, fourth).outcome() == :won
 
+  // The first hint reaches a game that can be won, and the rest use up its flashes.
   one_hint(start, swaps)
   one_hint(start, first)
   one_hint(start, second)
   one_hint(start, third)
-  full_game(start, fourth)
 }
 
 // A hint leads to a game that can be won, and takes such a game one flash further.
@@ -128,26 +128,10 @@ proof fn one_hint(start: Booth, swaps: [Swap]) {
   prove play(start, swaps).swaps() == swaps
 }
 
-// With no flashes left, a game can be won exactly when it has been.
-proof fn full_game(start: Booth, swaps: [Swap]) {
-  require swaps.size == flash_count
-
-  claim is_winnable(start, swaps) == (play(start, swaps).outcome() == :won)
-
-  spec plan: solver.Plan = [swaps[0], swaps[1], swaps[2], swaps[3]]
-  prove plan[..] == swaps and plan.starts_with(swaps)
-  prove every other: solver.Plan {
-    if other.starts_with(swaps) { other == plan }
-  }
-}
-
 // A lost game always has a flash to blame, and a won game never does.
 pub proof fn only_a_loss_is_blamed(start: Booth, swaps: [Swap]) {
   require swaps.size == flash_count
 
   spec game = play(start, swaps)
   claim (wrong_flash(game) is none) == (game.outcome() == :won)
-
-  prove game.swaps() == swaps
-  full_game(start, swaps)
 }
