@@ -17,6 +17,15 @@ for deal in $(seq 1 67); do
   "$PROGRAM" play "$deal" stay stay stay stay -o "lost-$deal.svg" 2> story
   grep -q '^You lose\.' story
   grep -q 'class="note"' "lost-$deal.svg"
+
+  # From that lost game, doing what the hints say wins.
+  game="$deal stay stay stay stay"
+  for flash in 1 2 3 4; do
+    "$PROGRAM" hint $game --tell > hint
+    back=$(sed -n 's/^Go back to: play //p' hint)
+    game="${back:-$game} $(sed -n 's/^Try \(.*\)\.$/\1/p' hint)"
+  done
+  grep -qx "${game#* }" solutions
 done
 
 # Every strip is well-formed XML.
