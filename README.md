@@ -17,6 +17,8 @@ Build it with `stet build -o tmp/booth`.
     tmp/booth play 1 dev-fitz         # the strip so far, in strip.svg
     tmp/booth play 1 dev-fitz cleo-fitz bo-cleo ada-cleo -o won.svg
     tmp/booth play 1 d-f stay stay stay -o - > lost.svg
+    tmp/booth hint 1 dev-fitz         # whether you can still win, or where it went wrong
+    tmp/booth hint 1 --nudge          # and one cousin to move. --tell gives the whole move
     tmp/booth solve 1                 # every way to win
     tmp/booth check                   # the solver confirms all the deals
 
@@ -25,7 +27,22 @@ with 0 whether you win or lose, with 2 for a mistake in the command, and with 3 
 
 On the strip, a hole is dark with a white edge. It's dashed if it's behind somebody taller, and lit
 gold when a face is caught through it. Under each picture are the seats, with the front row at the
-bottom and holes in brackets. The line-up at the foot shows how the six came out.
+bottom and holes in brackets. The line-up at the foot shows how the six came out. An
+unfinished page has a key there instead, and doesn't say whether you can still win.
+
+## Hints
+A move is good if the game can still be won after it, and a game went wrong at its first move that
+wasn't. `hint` counts the good moves, but suggests none unless you ask.
+
+    $ tmp/booth hint 1 dev-fitz ada-dev stay --tell
+    It went wrong at flash 2 (ada-dev). Nothing could save Ada or Cleo.
+    Go back to: play 1 dev-fitz
+    Good moves at flash 2: 1 of 8.
+    Try cleo-fitz.
+
+A cousin is saved by ending solid, with their face on the strip. A lost game explains itself: its
+story ends with that first line, and the mother puts a cross under the picture and names it in her
+note.
 
 ## What's proved
 The rules library (src/rules.stet and src/strip.stet), for every seating and every plan:
@@ -44,6 +61,17 @@ The solver and the driver:
 - The driver's game is the one that the solver gets for the same swaps. It takes your swaps exactly
   when each is `stay` or names two cousins who are neighbours by then, and it's those two who move.
 
+The hints (src/hints.stet):
+- No flash is blamed exactly when the game can still be won, once it has a move. The one that's
+  blamed is the first after which it couldn't. A lost game always has one, and a won game never does.
+- A cousin is listed as beyond saving exactly when no way of playing on from that flash saves them.
+- Going back keeps every move before the blamed flash, and no others.
+- The moves that are counted are exactly the good ones, once each. The best is one of them, and no
+  move leaves more winning plans. Which of two that tie is chosen is only tested.
+- From any game of a seating that can be won, going back and making the best move wins within four
+  hints. That the printed hint says to do just that is only tested.
+- `hint` uses no file.
+
 The proofs are about calls that return, and don't rule out a panic. They don't cover which command is
 run, which seating a deal's number stands for, or which cousin a name stands for, and they stop
 before anything is worded or drawn. All of that is only tested. That a game has at most four swaps,
@@ -56,13 +84,21 @@ and that a deal's number is from 1 to 67, is checked at run time.
   what `solve` prints for each deal.
 - **The words.** The story, the seats and captions under each picture, and the mother's note are
   compared with the model, in one game for each of the 1,083 ways that a game can stand. So are the
-  line-up's faces and smiles. Nothing checks that a letter's strokes look like that letter.
+  line-up's faces and smiles. That's also what shows that an unfinished game spoils nothing, and has
+  the key. Every note fits in five lines. Nothing checks that a letter's strokes look like that
+  letter.
+- **The hints as printed.** Each is compared with the model, plain and with either option, for every
+  game of every deal that can be won, and every first mistake. Random games check that later moves
+  change nothing. For every first mistake of three deals, the cross, the note and the story blame
+  the model's flash, and the page has no cross until the game is over. No deal has `stay` as a good
+  move, which `--nudge` relies on.
 - **The layers.** The outlines nest, the order of the layers agrees with the rules in every possible
   lane, and the frames and lanes are in their places.
 - **The pixels.** test/pixels.py has Chromium draw five games of each deal. Each seen face is whole
   and in its lane, and nobody unseen changes a pixel. Each hole has its cousin's outline, and is
   dark, dashed or lit as it should be. Only those who came back have a different mouth. For every
-  fifth deal it draws the whole page too: nothing covers a frame, every letter shows, and the line-up
-  matches its names. Without Chromium this is skipped, and then nothing checks that a hole or a
-  letter can be seen.
+  fifth deal it draws the whole page too: nothing covers a frame, every letter shows, the line-up
+  matches its names, the note is on its card, and the cross is on the border under the right picture.
+  Without Chromium this is skipped, and then nothing checks that a hole, a letter or the cross can be
+  seen.
 - **The command line,** including reading names and saving the strip.
