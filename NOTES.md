@@ -19,6 +19,10 @@ None.
     flash leaves them solid, with their face on the strip. What I really played later doesn't count.
 11. Nothing is spoiled unasked. A plain `hint` suggests no new move, and the story and page of an
     unfinished game never say whether it can be won.
+12. Only the birthday cousin ever wears a hat. They have it in every picture in which they're seen,
+    and in the line-up if they came out solid. A hole has none, and keeps its usual outline.
+13. A hat doesn't change the game. After its first line, the story is the same as without it, and so
+    are the captions and the mother's note.
 
 ## Other rules
 - Only a shorter cousin's face is caught through a hole. A taller one looks over it, so Ada can
@@ -43,3 +47,8 @@ None.
 - The mother's cross is on the white border under the picture that's blamed, and clear of every
   picture. Her note always fits its card.
 - The key on an unfinished page shows no face, and is the same for every game.
+- An upright hat would cover the face of the cousin who is one size taller, which rule 6 forbids. So
+  when that cousin is seen behind the wearer, the hat is tipped to one side, at its full size.
+- No hat shows for a birthday cousin who is hidden, not even its tip.
+- `--birthday` reads its name as a swap does. If the name and a swap are both wrong, it's the name
+  that's refused.
