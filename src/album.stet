@@ -21,6 +21,7 @@ const paper_white = "#fbf6ea"
 const lead_pencil = "#4a4852"
 const white_pencil = "#ece6d8"
 const blue_pencil = "#9fb4d6"
+const gold_pencil = "#f7d774"
 
 fn frame_left(index: Int) -> Int { strip_left + border + index * (photo.width + border) }
 
@@ -196,12 +197,21 @@ fn footer(game: Strip) -> Html {
   }
 }
 
-pub fn svg(deal: Int, game: Strip) -> Text {
+fn title(birthday: Cousin?) -> Html {
+  var written = pencil.write(["Six Went Into the Booth"], 46, 66, 2.5, white_pencil)
+  if birthday is some(cousin) {
+    written.add(pencil.write([story.greeting(cousin)], 770, 66, 2.2, gold_pencil))
+  }
+
+  written
+}
+
+pub fn svg(deal: Int, game: Strip, birthday: Cousin? = none) -> Text {
   page: Html = """
     <svg xmlns="http://www.w3.org/2000/svg" width="{page_width}" height="{page_height}" viewBox="0 0 {page_width} {page_height}">
     <title>Six Went Into the Booth, deal {deal}</title>
     <rect width="{page_width}" height="{page_height}" fill="{figures.page_colour}"/>
-    {pencil.write(["Six Went Into the Booth"], 46, 66, 2.5, white_pencil)}
+    {title(birthday)}
     {pencil.write(["deal {deal}"], 1350, 66, 1.6, blue_pencil)}
     {photo_strip(game)}
     {captions(game)}

@@ -134,6 +134,18 @@ test "every word on the page is the model's, and is under the picture that it's 
   }
 }
 
+test "a birthday adds its greeting between the title and the deal's number, and no other words" {
+  set_time_limit(120s)
+  for index, sample in every_ending() {
+    page = svg(sample.deal, sample.game, Cousin.all[index % 6])
+    var written = reader.writings(page)
+    greeting = written.remove(1)
+    expect written == reader.writings(svg(sample.deal, sample.game))
+    expect greeting.text == "Happy birthday, {model.names[index % 6]}."
+    expect written[0].x < greeting.x < written[1].x and greeting.y == written[0].y
+  }
+}
+
 test "the line-up shows each cousin as the model leaves them" {
   set_time_limit(120s)
   for sample in every_ending().filter(sample => sample.game.frames.size == 4) {

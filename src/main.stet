@@ -23,6 +23,7 @@ type Swaps = List<Text> where it.size <= strip.flash_count, "can't be more than 
 
 data Output {
   out: cli.FileOrDash?,  // where to write the SVG, if not strip.svg
+  birthday: Text?,       // the cousin who gets a greeting and a party hat
 }
 
 data Help {
@@ -32,7 +33,7 @@ data Help {
 
 Command is cli.Cli
 Help is cli.Cli
-Output is cli.Cli { out as "-o --out FILE" }
+Output is cli.Cli { out as "-o --out FILE", birthday as "--birthday NAME" }
 
 fn show_deal(number: deals.Number) -> u8 {
   Console.print("Deal {number}, with heights from 1 (shortest) to 6:")
@@ -40,18 +41,20 @@ fn show_deal(number: deals.Number) -> u8 {
   0
 }
 
-fn refuse(bad_move: moves.BadMove) -> u8 {
-  io.report(2, "booth: {system.unquoted_line(bad_move.message())}")
-}
+fn refuse(message: Str) -> u8 { io.report(2, "booth: {system.unquoted_line(message)}") }
 
-fn play(number: deals.Number, swaps: Swaps, out: Path?) -> u8 {
-  game = moves.play_words(deals.deal(number), swaps) catch bad_move { return refuse(bad_move) }
-  io.save_or_print(out, add => add(album.svg(number, game))) catch e {
+fn play(number: deals.Number, swaps: Swaps, out: Path?, birthday_name: Text?) -> u8 {
+  birthday = birthday_name.map(name => moves.parse_cousin(name)) catch problem {
+    return refuse("--birthday: {problem.message()}")
+  }
+
+  game = moves.play_words(deals.deal(number), swaps) catch bad { return refuse(bad.message()) }
+  io.save_or_print(out, add => add(album.svg(number, game, birthday))) catch e {
     return io.report(3, "booth: can't write the strip: {e}")
   }
 
   // This goes to standard error, so that it can't end up in a printed SVG.
-  io.print_error(story.tell(game))
+  io.print_error(story.tell(game, birthday))
   0
 }
 
@@ -64,7 +67,7 @@ table spoiler(tell: Bool, nudge: Bool) -> story.Spoiler {
 fn hint(number: deals.Number, swaps: Swaps, help: Help) -> u8 {
   claim never uses files
 
-  game = moves.play_words(deals.deal(number), swaps) catch bad_move { return refuse(bad_move) }
+  game = moves.play_words(deals.deal(number), swaps) catch bad { return refuse(bad.message()) }
   Console.print(story.hint(number, game, spoiler(help.tell, help.nudge)))
   0
 }
@@ -100,7 +103,7 @@ fn main() -> u8 {
     :deal(number) => show_deal(number)
     :play(number, swaps, output) => {
       out: Path? = if output.out is some(named) { named.path() } else { "strip.svg" }
-      play(number, swaps, out)
+      play(number, swaps, out, output.birthday)
     }
     :hint(number, swaps, help) => hint(number, swaps, help)
     :solve(number) => solve(number)

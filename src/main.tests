@@ -1,7 +1,8 @@
 // These tests run the real main on a simulated machine.
 import server/scenarios { CommandResult, read_file, run_command, write_file }
+import ./model
 import ./reader
-import ./rules { Swap }
+import ./rules { Cousin, Swap }
 import ./samples { model_of }
 
 fn with_tool(scene: fn()) { scenarios.run(main, autostart: false, scene) }
@@ -92,6 +93,64 @@ test "play explains a game that was lost at the last flash" with scenarios {
     lost = run_command("play 1 d-f c-f b-c stay")
     expect lost.exit_code == 0 and lost.stdout == ""
     expect lost.stderr.ends_with("\nIt went wrong at flash 4 (stay). Nothing could save Bo.\n")
+  })
+}
+
+test "--birthday greets that cousin, and then tells the same story" with scenarios {
+  with_tool(() => {
+    for (plain, greeted, name) in [
+      ("1 d-f c-f b-c a-c", "1 d-f c-f b-c a-c --birthday edie", "Edie"),
+      ("1 d-f c-f b-c stay", "1 d-f c-f b-c stay --birthday CLEO", "Cleo"),
+      ("50 stay stay stay stay", "50 --birthday F stay stay stay stay -o card.svg", "Fitz"),
+      ("1", "1 --birthday a", "Ada"),
+    ] {
+      told = run_command("play {plain}").stderr
+      expect run_command("play {greeted}")
+        == CommandResult { stderr: "Happy birthday, {name}.\n{told}" }
+    }
+  })
+}
+
+test "--birthday takes a name or an initial, and the page is that cousin's" (
+  number: deals.Number,
+  plan: Plan,
+  cousin: Cousin,
+) with scenarios {
+  with_tool(() => {
+    game = strip.play(deals.deal(number), plan)
+    command = (["play {number}"] + moves.words_for(game)).join(" ")
+    name = model.names[Int(cousin)]
+    for typed in [name.upper_ascii(), name[..1].lower_ascii()] {
+      expect run_command("{command} --birthday {typed} -o -") == CommandResult {
+        stdout: album.svg(number, game, cousin),
+        stderr: "Happy birthday, {name}.\n{story.tell(game)}\n",
+      }
+    }
+  })
+}
+
+test "a refused birthday writes no file, and changes none" with scenarios {
+  with_tool(() => {
+    write_file("strip.svg", "an earlier strip")
+    for (arguments, message) in [
+      ("1 dev-fitz --birthday zoe", "--birthday: there's no cousin called \"zoe\""),
+      ("1 --birthday Cle -o card.svg", "--birthday: there's no cousin called \"Cle\""),
+      ("1 --birthday a-b -o -", "--birthday: there's no cousin called \"a-b\""),
+      ("1 --birthday=", "--birthday: there's no cousin called \"\""),
+      ("1 ada-edie --birthday stay", "--birthday: there's no cousin called \"stay\""),
+      ("1 ada-edie --birthday bo", "before flash 1: Ada and Edie aren't neighbours"),
+    ] {
+      expect run_command("play {arguments}")
+        == CommandResult { exit_code: 2, stderr: "booth: {message}\n" }
+      expect read_file("strip.svg") == "an earlier strip" and read_file("card.svg") is none
+    }
+  })
+}
+
+test "only play takes --birthday" with scenarios {
+  with_tool(() => {
+    refused = run_command("{each("hint 1", "deal 1", "solve 1", "check")} --birthday cleo")
+    expect refused.exit_code == 2 and refused.stdout == "" and refused.stderr.contains("--birthday")
   })
 }
 

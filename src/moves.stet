@@ -6,18 +6,18 @@ pub type Problem = not_a_swap | unknown_name(Text) | same_cousin(Cousin) | apart
 
 pub data BadMove { flash: Int, problem: Problem }
 
-pub fn BadMove.message(self) -> Text {
-  reason = match @problem {
+pub fn Problem.message(self) -> Text {
+  match self {
     :not_a_swap => "write a swap as two names, such as ada-bo, or as stay"
     :unknown_name(name) => "there's no cousin called \"{name}\""
     :same_cousin(cousin) => "{cousin.title} needs someone else to swap with"
     :apart(one, other) => "{one.title} and {other.title} aren't neighbours"
   }
-
-  "before flash {@flash}: {reason}"
 }
 
-fn parse_cousin(name: Str) -> Cousin {
+pub fn BadMove.message(self) -> Text { "before flash {@flash}: {@problem.message()}" }
+
+pub fn parse_cousin(name: Str) -> Cousin {
   lower = name.lower_ascii()
   Cousin.all.first_where(cousin => lower == cousin.name or lower == cousin.name[..1])
     else fail Problem.unknown_name(name)

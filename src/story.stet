@@ -81,8 +81,11 @@ fn blame(game: Strip) -> Text? {
   "It went wrong at flash {flash} ({moves.word_for(game.frames[flash - 1])}). {cost}"
 }
 
-pub fn tell(game: Strip) -> Text {
+pub fn greeting(cousin: Cousin) -> Text { "Happy birthday, {cousin.title}." }
+
+pub fn tell(game: Strip, birthday: Cousin? = none) -> Text {
   var text = ""
+  if birthday is some(cousin) { text.add("{greeting(cousin)}\n") }
   for index, frame in game.frames {
     seen = "Seen: {names(frame.booth.who_is(:seen))}."
     lines = [swap_sentence(frame), seen] + changes(frame.booth)
