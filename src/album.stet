@@ -1,6 +1,7 @@
 // The whole SVG: the strip, stuck on a page of the family album.
 import markup
 import ./figures
+import ./hat
 import ./hints
 import ./mother
 import ./pencil
@@ -92,12 +93,12 @@ fn captions(game: Strip) -> Html {
 
 // The six as they came out, which is the only place to see what the last flash did. Anyone whose
 // face isn't on the strip has their back turned, so that the page never shows it.
-fn line_up(game: Strip) -> Html {
+fn line_up(game: Strip, birthday: Cousin? = none) -> Html {
   (width, height) = (2 * photo.width + border, footer_height - 2 * border)
   var cousins = List<Html>(), names = List<Html>()
   for index, cousin in Cousin.all {
     sitter = game.now.seats[game.now.seat_of(cousin)]
-    figure = if not sitter.is_solid() {
+    var figure = if not sitter.is_solid() {
       Html.join([
         figures.gap(cousin, is_lit: false, opacity: 1.0),
         figures.cut_edge(cousin, is_lit: false),
@@ -107,6 +108,8 @@ fn line_up(game: Strip) -> Html {
     } else {
       figures.turned_away(cousin)
     }
+
+    if sitter.is_solid() and birthday == cousin { figure.add(hat.draw()) }
 
     x = 52 + 95 * index + 4 * index * index
     cousins.push("<g transform='translate({x} {38 - 6 * index}) scale(.84)'>{figure}</g>")
@@ -186,14 +189,14 @@ fn key() -> Html {
   pencil.write(lines, frame_left(0), footer_top + 112, 1.0, blue_pencil)
 }
 
-fn footer(game: Strip) -> Html {
+fn footer(game: Strip, birthday: Cousin? = none) -> Html {
   match game.outcome() {
     :unfinished => Html.join([
       pencil.write([story.ending(game)], frame_left(0), footer_top + 72, 1.4, white_pencil),
       key(),
     ])
-    :won => Html.join([line_up(game), congratulation(game)])
-    :lost => Html.join([line_up(game), mothers_marks(game)])
+    :won => Html.join([line_up(game, birthday), congratulation(game)])
+    :lost => Html.join([line_up(game, birthday), mothers_marks(game)])
   }
 }
 
@@ -215,7 +218,7 @@ pub fn svg(deal: Int, game: Strip, birthday: Cousin? = none) -> Text {
     {pencil.write(["deal {deal}"], 1350, 66, 1.6, blue_pencil)}
     {photo_strip(game)}
     {captions(game)}
-    {footer(game)}
+    {footer(game, birthday)}
     </svg>
 
     """

@@ -164,6 +164,28 @@ test "the line-up shows each cousin as the model leaves them" {
   }
 }
 
+test "in the line-up, the birthday cousin has the only hat, unless the model leaves them a hole" {
+  set_time_limit(120s)
+  worn = hat.draw().into_text()
+  for sample in every_ending().filter(sample => sample.game.frames.size == 4) {
+    end = sample.account().end
+    plain = footer(sample.game).into_text()
+    expect not plain.contains(worn)
+    for child, cousin in Cousin.all {
+      figure = if end.faces.has(child) {
+        paper: rules.Paper = if end.came_back.has(child) { :mended } else { :uncut }
+        figures.solid(rules.Sitter { cousin, paper }).into_text()
+      } else {
+        figures.turned_away(cousin).into_text()
+      }
+
+      expected = if end.holes.has(child) { plain } else { plain.replace(figure, figure + worn) }
+      expect footer(sample.game, cousin).text() == expected
+      expect expected.contains(worn) == not end.holes.has(child)
+    }
+  }
+}
+
 test "the cross, the note and the story blame the model's flash, once the game is over" {
   set_time_limit(120s)
   var blamed = Set<Int>()
