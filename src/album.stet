@@ -34,13 +34,13 @@ fn card(x: Int, y: Int, width: Int, height: Int) -> Html {
     """
 }
 
-fn photo_strip(game: Strip) -> Html {
+fn photo_strip(game: Strip, birthday: Cousin? = none) -> Html {
   width = flash_count * (photo.width + border) + border
   var page = card(strip_left, strip_top, width, photo.height + 2 * border)
   for index in 0..flash_count {
     unexposed: Html = "<rect width='{photo.width}' height='{photo.height}' fill='#e6dfcf'/>"
     picture = if game.frames.get(index) is some(frame) {
-      photo.picture(frame.booth)
+      photo.picture(frame.booth, birthday)
     } else {
       unexposed
     }
@@ -109,7 +109,7 @@ fn line_up(game: Strip, birthday: Cousin? = none) -> Html {
       figures.turned_away(cousin)
     }
 
-    if sitter.is_solid() and birthday == cousin { figure.add(hat.draw()) }
+    if sitter.is_solid() and birthday == cousin { figure.add(hat.draw(:upright)) }
 
     x = 52 + 95 * index + 4 * index * index
     cousins.push("<g transform='translate({x} {38 - 6 * index}) scale(.84)'>{figure}</g>")
@@ -216,7 +216,7 @@ pub fn svg(deal: Int, game: Strip, birthday: Cousin? = none) -> Text {
     <rect width="{page_width}" height="{page_height}" fill="{figures.page_colour}"/>
     {title(birthday)}
     {pencil.write(["deal {deal}"], 1350, 66, 1.6, blue_pencil)}
-    {photo_strip(game)}
+    {photo_strip(game, birthday)}
     {captions(game)}
     {footer(game, birthday)}
     </svg>

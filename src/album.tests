@@ -4,7 +4,7 @@ import ./model { Model }
 import ./narrator { Account, seat_label }
 import ./reader
 import ./rules { Swap }
-import ./samples { every_ending, every_turning }
+import ./samples { Sample, every_ending, every_turning }
 
 test "any game can be drawn, with a caption for each picture" (
   number: deals.Number,
@@ -164,9 +164,45 @@ test "the line-up shows each cousin as the model leaves them" {
   }
 }
 
+// For each picture and then the foot of the page, how many hats it has.
+fn hat_counts(page: Str) -> List<Int> {
+  counts = reader.windows(page).map(window => window.markup.count("class=\"hat\""))
+  counts + [page.count("class=\"hat\"") - counts.sum()]
+}
+
+test "the hat goes when its wearer is lost, and comes back with them" {
+  for (words, birthday, counts) in [
+    ("d-f c-f b-c a-c", Cousin.edie, [1, 1, 1, 1, 1]),
+    ("d-f c-f b-c stay", Cousin.cleo, [0, 0, 0, 1, 1]),
+    ("d-f c-f b-c stay", Cousin.bo, [1, 1, 1, 0, 0]),
+    ("", Cousin.ada, [0, 0, 0, 0, 0]),
+  ] {
+    game = moves.play_words(deals.deal(1), words.words().map(word => "{word}"))
+    expect hat_counts(svg(1, game, birthday)) == counts
+    expect hat_counts(svg(1, game)) == [0, 0, 0, 0, 0]
+  }
+}
+
+test "a picture has a hat exactly when the model sees the birthday cousin" (
+  deal: deals.Number,
+  plan: [Swap; 4],
+  flashes: Flashes,
+  birthday: Cousin,
+) {
+  game = strip.play(deals.deal(deal), plan[..flashes])
+  account = Sample { deal, game }.account()
+  var expected = [0; 5]
+  for index, flash in account.flashes {
+    if flash.seen.contains(model.names[Int(birthday)]) { expected[index] = 1 }
+  }
+
+  if flashes == 4 and not account.end.holes.has(Int(birthday)) { expected[4] = 1 }
+  expect hat_counts(svg(deal, game, birthday)) == expected
+}
+
 test "in the line-up, the birthday cousin has the only hat, unless the model leaves them a hole" {
   set_time_limit(120s)
-  worn = hat.draw().into_text()
+  worn = hat.draw(:upright).into_text()
   for sample in every_ending().filter(sample => sample.game.frames.size == 4) {
     end = sample.account().end
     plain = footer(sample.game).into_text()

@@ -1,7 +1,8 @@
-// One picture of the booth. It never asks the rules who was seen: it pastes down every cousin, from
-// the back row to the front, and the paper does the hiding.
+// One picture of the booth. It pastes down every cousin, seen or not, from the back row to the
+// front, and the paper does the hiding. Only the party hat is left off if its wearer isn't seen.
 import markup
 import ./figures
+import ./hat
 import ./rules { Booth, Cousin, Seat }
 import ./shapes
 
@@ -30,7 +31,7 @@ fn on_floor(cousin: Cousin, figure: Html) -> Html {
   "<g transform='translate(0 {height + 3 - shapes.height(cousin)})'>{figure}</g>"
 }
 
-fn lane(booth: Booth, front: Seat) -> Html {
+fn lane(booth: Booth, front: Seat, birthday: Cousin? = none) -> Html {
   var layers = List<Html>()
 
   // Tallest first, so that a smaller hole shows inside a larger.
@@ -52,6 +53,10 @@ fn lane(booth: Booth, front: Seat) -> Html {
     }
 
     layers.push(on_floor(sitter.cousin, figures.solid(sitter)))
+    if hat.pose_at(booth, seat, birthday) is some(pose) {
+      layers.push(on_floor(sitter.cousin, hat.draw(pose)))
+    }
+
     for hole in holes {
       cousin = booth.seats[hole].cousin
       if not sitter.cousin.is_taller_than(cousin) { continue }
@@ -70,10 +75,10 @@ fn lane(booth: Booth, front: Seat) -> Html {
 
 fn is_lit(booth: Booth, seat: Seat) -> Bool { booth.sight(seat) is :returning }
 
-pub fn picture(booth: Booth) -> Html {
+pub fn picture(booth: Booth, birthday: Cousin? = none) -> Html {
   """
     {curtain(width, height)}
-    <g transform="translate(86)">{lane(booth, 0)}</g>
-    <g transform="translate(254)">{lane(booth, 3)}</g>
+    <g transform="translate(86)">{lane(booth, 0, birthday)}</g>
+    <g transform="translate(254)">{lane(booth, 3, birthday)}</g>
     """
 }

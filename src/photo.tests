@@ -53,6 +53,29 @@ test "the right lane is drawn just as the left one is" {
   }
 }
 
+test "in every lane, a birthday adds nothing but a hat, on that cousin if they're seen" {
+  set_time_limit(120s)
+  for booth in every_lane() {
+    plain = lane(booth, 0).into_text()
+    mirror = booth.swapped(:front_row).swapped(:middle_row).swapped(:back_row)
+    seen = booth.who_is(:seen).filter(cousin => booth.seat_of(cousin) < 3)
+    for seat, sitter in booth.seats {
+      cousin = sitter.cousin
+      var expected = copy plain
+      if seen.has(cousin) {
+        is_crowded = seen.any(other => Int(other) == Int(cousin) + 1)
+        worn = on_floor(cousin, hat.draw(if is_crowded { :tipped } else { :upright })).into_text()
+        figure = on_floor(cousin, figures.solid(sitter)).into_text()
+        expected = plain.replace(figure, figure + worn)
+        expect expected != plain
+      }
+
+      expect lane(booth, 0, cousin).text() == expected
+      if seat < 3 { expect lane(mirror, 3, cousin).text() == expected }
+    }
+  }
+}
+
 test "everyone is wholly in their own lane's half of the picture" {
   for booth in every_seating() {
     lanes = reader.after_each(picture(booth).text(), "<g transform=\"translate")
