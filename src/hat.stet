@@ -5,6 +5,7 @@ import ./rules { Booth, Cousin, Seat }
 
 // The hat is measured from the middle of its brim, with y going down.
 const half_brim = 18
+const brim_sag = 4
 const cone_height = 50
 const pompom_radius = 6
 
@@ -34,7 +35,7 @@ pub fn pose_at(booth: Booth, seat: Seat, birthday: Cousin?) -> Pose? {
 
 // Drawn from the top of the wearer's hair, as a figure is.
 pub fn draw(pose: Pose) -> Html {
-  cone = "M{-half_brim} 0L0 {-cone_height}L{half_brim} 0Q0 8 {-half_brim} 0Z"
+  cone = "M{-half_brim} 0L0 {-cone_height}L{half_brim} 0Q0 {2 * brim_sag} {-half_brim} 0Z"
   """
     <g class="hat" transform="translate({pose.brim_x} {brim_y}) rotate({pose.degrees})" stroke-linejoin="round">
     <path d="{cone}" fill="#e5177b"/>

@@ -2,7 +2,7 @@
 const margin = 3
 
 // Counts the edges that a ray to the right crosses.
-fn is_inside(polygon: [Point], x: Int, y: Int) -> Bool {
+pub fn is_inside(polygon: [Point], x: Int, y: Int) -> Bool {
   var inside = false
   for index, (x1, y1) in polygon {
     (x2, y2) = polygon[(index + 1) % polygon.size]

@@ -83,7 +83,7 @@ const portraits = new Map();
 const portraitOf = seat => portraits.get(seat.name + seat.lane);
 
 async function takePortrait(frame, seat) {
-  const drawn = await pixelsWithout(frame, `:scope > :not(g), .solid:not(.${seat.name})`);
+  const drawn = await pixelsWithout(frame, `:scope > :not(g), .hat, .solid:not(.${seat.name})`);
   const width = frame.width.baseVal.value;
   const isPaper = at => at >= drawn.length || drawn[at] >>> 24 === 255;  // The feet are out of the picture.
   const paper = [...drawn.keys()].filter(isPaper);
@@ -147,6 +147,38 @@ async function checkSmile(frame, drawn, seat) {
   expect(gained.length >= 10 && lost.length >= 10, seat.name + " has the same old smile");
   const nose = skin.at(-1) - 22 * width;
   expect(changed[0] > nose, `more than ${seat.name}'s smile has changed`);
+}
+
+// The places where two drawings differ.
+function changes(one, other) {
+  const places = [];
+  one.forEach((pixel, at) => { if (pixel !== other[at]) places.push(at); });
+  return places;
+}
+
+// There's a hat only if the birthday cousin is seen. It stands on their hair and is about as tall as
+// a face, and it keeps off every face, every ear and the edge of every hole.
+async function checkHat(frame, drawn, hatless, seats) {
+  const hat = changes(drawn, hatless);
+  const wearer = seats.find(seat => seat.has_birthday && seat.is_seen);
+  if (!wearer) return expect(hat.length === 0, "there's a hat, and nobody to wear it");
+
+  const { drawn: portrait, width } = portraitOf(wearer);
+  const row = at => Math.floor(at / width);
+  const crown = row(portrait.findIndex(pixel => pixel >>> 24 === 255));
+  const [top, bottom] = [row(hat[0]), row(hat.at(-1))];
+  expect(hat.filter(at => portrait[at] >>> 24 === 255).length >= 50 && bottom < crown + 25, "the hat isn't on the hair");
+  const isCropped = top === 0;
+  expect(isCropped ? hat.length >= 600 : hat.length >= 1000 && bottom - top >= 54 && bottom - top <= 64, "the hat is the wrong size");
+
+  const covered = new Set(hat);
+  for (const seat of seats.filter(seat => seat.is_seen)) {
+    const ears = colour(frame.querySelector(`.solid.${seat.name} circle[cx='32']`).parentNode.getAttribute("fill"));
+    expect(hat.every(at => portraitOf(seat).drawn[at] !== ears), `the hat is on ${seat.name}'s ear`);
+  }
+  for (const seat of seats.filter(seat => seat.hole)) {
+    expect(!portraitOf(seat).edge.some(at => covered.has(at)), `the hat breaks the outline of ${seat.name}'s hole`);
+  }
 }
 
 // The whole pixels that an element covers. The page is at the top left of the window.
@@ -218,12 +250,22 @@ function checkLineUp(page, sheet, looks) {
   }
 }
 
+// Some of a hat shows over the birthday cousin's name, unless they came out as a hole.
+async function checkLineUpHat(page, sheet, looks, birthday) {
+  const hat = changes(sheet.drawn, await pixelsWithout(page, "svg svg:not(.frame) .hat", sheet.drawn));
+  if (!["face", "back"].includes(looks[birthday])) return expect(hat.length === 0, "the line-up has a hat too many");
+
+  const label = boxOf(page.querySelector(`[aria-label="${birthday}" i]`));
+  const middle = (label.left + label.right) / 2;
+  expect(hat.length >= 300, "the line-up's hat can't be seen");
+  expect(hat.every(at => Math.abs(at % sheet.right - middle) < 30), "the line-up's hat is on somebody else");
+}
+
 // Only a lost game has a cross. It's in pencil on white paper, under the picture that the story
 // blames. `checkFrames` has seen that it changes no picture.
 async function checkCross(page, sheet, wrongFlash) {
   const blank = await pixelsWithout(page, ".cross", sheet.drawn);
-  const marked = [];
-  blank.forEach((pixel, at) => { if (pixel !== sheet.drawn[at]) marked.push(at); });
+  const marked = changes(blank, sheet.drawn);
   if (!wrongFlash) return expect(marked.length === 0, "there's a cross, and the game isn't lost");
 
   const { left, right, bottom } = windowOf(page.querySelectorAll(".frame")[wrongFlash - 1]);
@@ -247,17 +289,20 @@ async function checkPicture(frame, seats) {
   if (checked.has(key)) return;
   checked.add(key);
   const drawn = await pixels(frame);
+  const hatless = await pixelsWithout(frame, ".hat", drawn);
   await checkFaces(frame, drawn, seats);
-  await checkHoles(frame, drawn, seats);
+  await checkHoles(frame, hatless, seats);
+  await checkHat(frame, drawn, hatless, seats);
   for (const seat of seats.filter(seat => seat.is_seen)) await checkSmile(frame, drawn, seat);
 }
 
-async function checkWholePage(page, lineUp, wrongFlash) {
+async function checkWholePage(page, lineUp, birthday, wrongFlash) {
   document.getElementById("desk").replaceChildren(page);
   const sheet = { ...boxOf(page), drawn: await pixels(page) };
   await checkFrames(page, sheet);
   await checkWriting(page, sheet);
   checkLineUp(page, sheet, lineUp);
+  await checkLineUpHat(page, sheet, lineUp, birthday);
   await checkCross(page, sheet, wrongFlash);
   await checkNote(page, sheet);
   page.remove();
@@ -269,9 +314,9 @@ async function takePortraits({ svg, flashes }) {
   }
 }
 
-async function checkGame({ svg, flashes, line_up, wrong_flash, whole_page }) {
+async function checkGame({ svg, flashes, line_up, birthday, wrong_flash, whole_page }) {
   const page = parse(svg);
-  if (whole_page) await checkWholePage(page, line_up, wrong_flash);
+  if (whole_page) await checkWholePage(page, line_up, birthday, wrong_flash);
   for (const [index, seats] of flashes.entries()) {
     await checkPicture(page.querySelectorAll(".frame")[index], seats)
       .catch(error => expect(false, `flash ${index + 1}: ${error.message}`));

@@ -4,6 +4,7 @@
 This file plays the games, and pixels.js has the checks. For each deal, the games are one win, three
 random games and an unfinished one. Every picture is checked. A whole page is slow to draw, so those
 are checked for every fifth deal. The first deal also has a game that goes wrong at each flash.
+Each deal's win and first random game are played again as birthdays, for the cousins in turn.
 """
 import json
 import os
@@ -53,8 +54,9 @@ def hole_look(seats, at, holes, returning):
     return "dashed" if any(COUSINS.index(other) > COUSINS.index(name) for other in in_front) else "dark"
 
 
-def game(deal, start, swaps):
-    played = booth("play", deal, *swaps, "-o", "-")
+def game(deal, start, swaps, birthday=None):
+    arguments = ["play", deal, *swaps] + (["--birthday", birthday] if birthday else [])
+    played = booth(*arguments, "-o", "-")
     lines = re.findall(r"^Flash \d: (.*)", played.stderr, re.M)
     assert len(lines) == len(swaps)
     seats, holes, came_back, flashes = list(start), set(), set(), []
@@ -69,6 +71,7 @@ def game(deal, start, swaps):
                 "name": name,
                 "lane": at % 2,
                 "is_seen": name in seen,
+                "has_birthday": name == birthday,
                 "came_back": name in came_back,
                 "hole": hole_look(seats, at, holes, returning),
             }
@@ -80,10 +83,11 @@ def game(deal, start, swaps):
     line_up = {name: "hole" if name in holes else "face" if name in faces else "back" for name in COUSINS}
     blame = re.search(r"^It went wrong at flash (\d)", played.stderr, re.M)
     return {
-        "title": f"play {deal} {' '.join(swaps)}",
+        "title": " ".join(arguments),
         "svg": played.stdout,
         "flashes": flashes,
         "line_up": line_up if len(swaps) == 4 else {},
+        "birthday": birthday,
         "wrong_flash": blame and int(blame[1]),
     }
 
@@ -97,9 +101,21 @@ def games():
         plans = [win] + [list(random_swaps(start, rng)) for _ in range(3)] + [win[:number % 4]]
         if number == 1:  # Cleo comes back too late for a picture, which random games seldom manage.
             plans.append(["cleo-edie", "bo-ada", "fitz-cleo", "bo-cleo"])
+            yield game(deal, start, plans[-1], "cleo") | {"whole_page": True}
             plans += [win[:good] + ["stay"] * (4 - good) for good in range(4)]  # A cross by each picture.
         for swaps in plans:
             yield game(deal, start, swaps) | {"whole_page": number % 5 == 1}
+        for turn, swaps in enumerate(plans[:2], number):
+            yield game(deal, start, swaps, COUSINS[turn % 6]) | {"whole_page": number % 5 == 1}
+
+
+def hat_places(played):
+    """Each cousin who is seen in a hat, with how the next tallest shows in the same lane, if at all."""
+    for flash in (flash for each in played for flash in each["flashes"]):
+        for wearer in (seat for seat in flash if seat["has_birthday"] and seat["is_seen"]):
+            lane = {COUSINS.index(seat["name"]): seat for seat in flash if seat["lane"] == wearer["lane"]}
+            above = lane.get(COUSINS.index(wearer["name"]) + 1)
+            yield wearer["name"], above and ("face" if above["is_seen"] else above["hole"])
 
 
 def agrees(number, share):
@@ -128,6 +144,13 @@ assert {seat["hole"] for seat in seats} == {None, "lit", "dashed", "dark"}
 assert {seat["name"] for seat in seats if seat["is_seen"] and seat["came_back"]} == set(COUSINS[1:5])
 assert {look for each in played if each["whole_page"] for look in each["line_up"].values()} == {"hole", "face", "back"}
 assert {each["wrong_flash"] for each in played if each["whole_page"]} == {None, 1, 2, 3, 4}
+assert {name for name, above in hat_places(played) if above is None} == set(COUSINS)
+assert {name for name, above in hat_places(played) if above == "face"} == set(COUSINS[:5])
+assert {above for _, above in hat_places(played)} == {None, "face", "lit", "dashed", "dark"}
+assert {seat["hole"] for seat in seats if seat["has_birthday"] and not seat["is_seen"]} == {None, "lit", "dashed", "dark"}
+cards = [(each["birthday"], each["line_up"][each["birthday"]]) for each in played if each["whole_page"] and each["birthday"]]
+assert {look for _, look in cards} == {"hole", "face", "back"}
+assert {name for name, look in cards if look != "hole"} == set(COUSINS)
 
 shutil.copy(Path(__file__).with_name("pixels.js"), "pixels.js")
 third = len(played) // 3
