@@ -2,6 +2,7 @@
 // it's no part of their outline or their hole.
 import markup
 import ./rules { Booth, Cousin, Seat }
+import ./shapes
 
 // The hat is measured from the middle of its brim, with y going down.
 const half_brim = 18
@@ -19,8 +20,27 @@ pub table Pose | brim_x: Int | degrees: Int {
   tipped       | 26          | 32
 }
 
+// Whether an upright hat in this seat would reach as high as the chin of a face above it.
+spec fn reaches_a_face(booth: Booth, seat: Seat) -> Bool {
+  any other in 0..6 {
+    rules.lane_of(other) == rules.lane_of(seat)
+      and booth.sight(other) == :seen
+      and 0
+        < shapes.height(booth.seats[other].cousin) - shapes.height(booth.seats[seat].cousin)
+        <= shapes.face_y + shapes.face_radius_y + cone_height + pompom_radius - brim_y
+  }
+}
+
 // How the cousin in this seat wears the hat in a picture. Returns none if no hat is to be drawn.
 pub fn pose_at(booth: Booth, seat: Seat, birthday: Cousin?) -> Pose? {
+  // The birthday cousin has the hat whenever they're seen. Nobody else has, and no hole has.
+  claim (result is not none)
+    == (birthday == booth.seats[seat].cousin and booth.sight(seat) == :seen)
+  claim if booth.seats[seat].paper == :hole { result is none }
+
+  // It never stands upright over somebody's face, and it's never tipped for nothing.
+  claim if result is some(pose) { (pose == :tipped) == reaches_a_face(booth, seat) }
+
   wearer = booth.seats[seat].cousin
   if birthday != wearer or booth.sight(seat) is not :seen { return none }
 
