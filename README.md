@@ -17,6 +17,7 @@ Build it with `stet build -o tmp/booth`.
     tmp/booth play 1 dev-fitz         # the strip so far, in strip.svg
     tmp/booth play 1 dev-fitz cleo-fitz bo-cleo ada-cleo -o won.svg
     tmp/booth play 1 d-f stay stay stay -o - > lost.svg
+    tmp/booth play 1 d-f c-f b-c a-c --birthday edie -o card.svg
     tmp/booth hint 1 dev-fitz         # whether you can still win, or where it went wrong
     tmp/booth hint 1 --nudge          # and one cousin to move. --tell gives the whole move
     tmp/booth solve 1                 # every way to win
@@ -29,6 +30,13 @@ On the strip, a hole is dark with a white edge. It's dashed if it's behind someb
 gold when a face is caught through it. Under each picture are the seats, with the front row at the
 bottom and holes in brackets. The line-up at the foot shows how the six came out. An
 unfinished page has a key there instead, and doesn't say whether you can still win.
+
+## Birthdays
+`play --birthday NAME` makes the strip a birthday card. It takes a name or an initial, in any case.
+The story starts with a line like "Happy birthday, Edie.", which is pencilled at the top of the page
+too. That cousin wears a party hat in every picture that sees them, and in the line-up unless they
+came out as a hole. If the hat would cover the face of somebody behind, it's tipped to one side. The
+game is the same as on any other day.
 
 ## Hints
 A move is good if the game can still be won after it, and a game went wrong at its first move that
@@ -72,6 +80,12 @@ The hints (src/hints.stet):
   hints. That the printed hint says to do just that is only tested.
 - `hint` uses no file.
 
+The hat (src/hat.stet):
+- In a picture, a seat is given a hat exactly when the birthday cousin is in it and is seen. A hole
+  is never given one.
+- It's tipped exactly when, upright, it would reach the chin of a taller cousin who is seen in the
+  same lane. That a tipped hat clears that face is only tested, and so is the hat in the line-up.
+
 The proofs are about calls that return, and don't rule out a panic. They don't cover which command is
 run, which seating a deal's number stands for, or which cousin a name stands for, and they stop
 before anything is worded or drawn. All of that is only tested. That a game has at most four swaps,
@@ -94,6 +108,10 @@ and that a deal's number is from 1 to 67, is checked at run time.
   move, which `--nudge` relies on.
 - **The layers.** The outlines nest, the order of the layers agrees with the rules in every possible
   lane, and the frames and lanes are in their places.
+- **The birthday.** The greeting is the only change to the story and to the words on the page. In
+  every possible lane and in the line-up, the hat is the only change to the drawing, and it's on the
+  right cousin. Its shape keeps off every face and the outline of every hole. Chromium draws two
+  birthdays of each deal, and checks that the hat shows, on the hair and about as tall as a face.
 - **The pixels.** test/pixels.py has Chromium draw five games of each deal. Each seen face is whole
   and in its lane, and nobody unseen changes a pixel. Each hole has its cousin's outline, and is
   dark, dashed or lit as it should be. Only those who came back have a different mouth. For every
