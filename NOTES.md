@@ -51,4 +51,4 @@ None.
   when that cousin is seen behind the wearer, the hat is tipped to one side, at its full size.
 - No hat shows for a birthday cousin who is hidden, not even its tip.
 - `--birthday` reads its name as a swap does. If the name and a swap are both wrong, it's the name
-  that's refused.
+  that's refused. If it's given twice, only the last counts, as with `-o`.
