@@ -62,34 +62,34 @@ The rules library (src/rules.stet and src/strip.stet), for every seating and eve
 - A cousin ends as a hole, or as one who came back, exactly when some flash didn't see them.
 - A strip is won exactly when it has four pictures, each cousin was seen in one, and none is a hole.
 
-The solver and the driver:
+The solver, and reading your swaps:
 - The solver lists exactly the plans that win, once each.
-- It calls a seating fair exactly when it can be won and every win hides somebody on the way. Its
-  other two verdicts are exact too. `check` passes exactly when all 67 deals are fair.
-- The driver's game is the one that the solver gets for the same swaps. It takes your swaps exactly
-  when each is `stay` or names two cousins who are neighbours by then, and it's those two who move.
+- It tells correctly whether a seating can't be won, can be won with nobody hidden, or is fair: it
+  can be won, but only by hiding somebody. `check` passes exactly when all 67 deals are fair.
+- `play` and `hint` take your swaps exactly when each is `stay` or names two cousins who are
+  neighbours by then, and it's those two who move. The same swaps give the solver the same game.
 
-The hints (src/hints.stet):
-- No flash is blamed exactly when the game can still be won, once it has a move. The one that's
-  blamed is the first after which it couldn't. A lost game always has one, and a won game never does.
+The hints (src/hints.stet), for any seating that can be won:
+- A flash is blamed exactly when the game can no longer be won, and it's the first after which it
+  couldn't. So a lost game always has one to blame, and a won game never does.
 - A cousin is listed as beyond saving exactly when no way of playing on from that flash saves them.
 - Going back keeps every move before the blamed flash, and no others.
-- The moves that are counted are exactly the good ones, once each. The best is one of them, and no
-  move leaves more winning plans. Which of two that tie is chosen is only tested.
-- From any game of a seating that can be won, going back and making the best move wins within four
-  hints. That the printed hint says to do just that is only tested.
+- The moves that are counted are exactly the good ones, once each.
+- The best move is the good one that leaves the most winning plans. That it's good is proved.
+  Counting the plans that each move leaves, and breaking a tie, are only tested.
+- From any game, going back and making the best move wins within four hints.
 - `hint` uses no file.
 
-The hat (src/hat.stet):
-- In a picture, a seat is given a hat exactly when the birthday cousin is in it and is seen. A hole
-  is never given one.
-- It's tipped exactly when, upright, it would reach the chin of a taller cousin who is seen in the
-  same lane. That a tipped hat clears that face is only tested, and so is the hat in the line-up.
+The hat in the four pictures (src/hat.stet):
+- The birthday cousin is given the hat exactly when they're seen. Nobody else is, and no hole is.
+- It's tipped exactly when, upright, it would reach the face of a taller cousin who is seen behind
+  them. That a tipped hat clears that face is only tested, and so is the hat in the line-up.
 
-The proofs are about calls that return, and don't rule out a panic. They don't cover which command is
-run, which seating a deal's number stands for, or which cousin a name stands for, and they stop
-before anything is worded or drawn. All of that is only tested. That a game has at most four swaps,
-and that a deal's number is from 1 to 67, is checked at run time.
+The proofs stop before anything is worded or drawn. So it's only tested that the story, the printed
+hint and the page show what the proved code decided. The same goes for which command is run, which
+seating a deal's number stands for, and which cousin a name stands for. The proofs don't rule out a
+crash. That a game has at most four swaps, and that a deal's number is from 1 to 67, is checked at
+run time.
 
 ## What's only tested
 - **The deals.** That all 67 are in fact fair: the solver tries every game of each. They're also
