@@ -301,3 +301,37 @@ test "a strip that can't be written exits with 3" with scenarios {
     }
   })
 }
+
+test "play replaces the file that's named, or else strip.svg, and leaves the rest" with scenarios {
+  (arguments, out, earlier) = each(
+    ("1 d-f", "strip.svg", "strip.svg"),
+    ("1 d-f c-f b-c a-c --birthday edie -o card.svg", "card.svg", "strip.svg"),
+    ("50 stay stay stay stay -o strip.svg", "strip.svg", "strip.svg"),
+    ("1 d-f -o papers/card.svg", "papers/card.svg", "strip.svg/essay.txt"),
+  )
+  with_tool(() => {
+    write_file(earlier, "earlier")
+    write_file("papers/essay.txt", "my essay")
+    printed = run_command("play {arguments} -o -")
+    expect run_command("play {arguments}") == CommandResult { stderr: printed.stderr }
+    expect read_file(out) == printed.stdout and read_file("papers/essay.txt") == "my essay"
+    if earlier != out { expect read_file(earlier) == "earlier" }
+  })
+}
+
+test "a folder called strip.svg is left alone, and a wrong swap is refused first" with scenarios {
+  with_tool(() => {
+    write_file("strip.svg/essay.txt", "my essay")
+    expect run_command("play 1") == CommandResult {
+      exit_code: 3,
+      stderr: "booth: can't write the strip: \"strip.svg\": it's a folder\n",
+    }
+
+    expect run_command("play 1 ada-edie") == CommandResult {
+      exit_code: 2,
+      stderr: "booth: before flash 1: Ada and Edie aren't neighbours\n",
+    }
+
+    expect read_file("strip.svg/essay.txt") == "my essay"
+  })
+}
