@@ -1,5 +1,6 @@
 // These tests run the real main on a simulated machine.
-import server/scenarios { CommandResult, read_file, run_command, write_file }
+import file_details
+import server/scenarios { CommandResult, main_host, read_file, run_command, write_file }
 import ./model
 import ./reader
 import ./rules { Cousin, Swap }
@@ -333,5 +334,118 @@ test "a folder called strip.svg is left alone, and a wrong swap is refused first
     }
 
     expect read_file("strip.svg/essay.txt") == "my essay"
+  })
+}
+
+// The working folder is /here, and /papers is beside it.
+table Place | path: Text {
+  strip     | "/here/strip.svg"
+  notes     | "/here/notes.txt"
+  essay     | "/papers/essay.txt"
+  papers    | "/papers"
+  nowhere   | "/nowhere/strip.svg"
+}
+
+type Thing = nothing | file | folder | link(Place)
+
+fn put(thing: Thing, place: Place) {
+  at = system.any_path(place.path)
+  main_host().run_function(() => {
+    io.make_folders("/papers")
+    match thing {
+      :nothing => {}
+      :file => io.save(at, "my {place.name}")
+      :folder => io.make_folders(at)
+      :link(target) => file_details.make_symlink(system.any_path("..{target.path}"), at)
+    }
+  })
+}
+
+// Every path on the disk, with what it holds or where it leads.
+fn whole_disk() -> Map<Text, Text> {
+  main_host().run_function(() => {
+    root = io.Folder.open_to_read("/")
+    Map.of(root.walk("", _ => true), entry => {
+      held: Text = match entry.stat.kind {
+        :file => root.read_text(entry.name)
+        :link => "a link to {file_details.link_target_in(root, entry.name).utf8_lossy()}"
+        else => "a {entry.stat.kind}"
+      }
+
+      ("/{entry.name}", held)
+    })
+  })
+}
+
+test "without -o, play changes strip.svg itself or nothing, whatever is on the disk" (
+  at_strip: Thing,
+  at_notes: Thing,
+  at_essay: Thing,
+  number: deals.Number,
+  plan: Plan,
+) with scenarios {
+  with_tool(() => {
+    put(at_strip, :strip)
+    put(at_notes, :notes)
+    put(at_essay, :essay)
+    var expected = whole_disk()
+    game = strip.play(deals.deal(number), plan)
+    played = run_command((["play {number}"] + moves.words_for(game)).join(" "))
+    match at_strip {
+      :nothing | :file => {
+        expect played == CommandResult { stderr: "{story.tell(game)}\n" }
+        expected[Place.strip.path] = album.svg(number, game)
+      }
+      :folder => expect played.exit_code == 3
+      :link(_) => expect played == CommandResult {
+        exit_code: 3,
+        stderr: "booth: strip.svg is a link, so use -o to name the file to write\n",
+      }
+    }
+
+    expect whole_disk() == expected
+  })
+}
+
+test "a link that's put at strip.svg while play is saving isn't followed" with scenarios {
+  // The disk swaps the name just before one of play's lookups, and fails the test if play is
+  // fooled.
+  (lookup, trick) = (each(0..=24), each(0..6))
+  with_tool(() => {
+    put(each(Thing.nothing, Thing.file), :strip)
+    main_host().edit_disk(disk => disk.simulate_swap_attack("/here", 6 * lookup + trick))
+    played = run_command("play 1")
+    if main_host().edit_disk(disk => disk.was_swapped()) {
+      expect lookup < 24  // Otherwise there may be later lookups to try.
+    } else {
+      expect played.exit_code == 0
+    }
+  })
+}
+
+test "a link at strip.svg hides no mistake, and doesn't stop an -o for elsewhere" with scenarios {
+  with_tool(() => {
+    mistakes = ["play 68", "play 1 --birthday zoe", "play 1 ada-edie"]
+    (refusals, printed) = (mistakes.map(typed => run_command(typed)), run_command("play 1 -o -"))
+    put(:file, :essay)
+    put(:link(each(Place.all)), :strip)
+    var expected = whole_disk()
+    expect refusals.all(refusal => refusal.exit_code == 2)
+    expect mistakes.map(typed => run_command(typed)) == refusals
+    expect run_command("play 1 -o -") == printed
+    expect run_command("play 1 -o card.svg") == CommandResult { stderr: printed.stderr }
+    expected["/here/card.svg"] = printed.stdout
+    expect whole_disk() == expected
+  })
+}
+
+test "-o strip.svg follows a link, to a file or to a free name" with scenarios {
+  with_tool(() => {
+    put(each(Thing.nothing, Thing.file), :essay)
+    put(:link(:essay), :strip)
+    var expected = whole_disk()
+    expect run_command("play 1 -o strip.svg").exit_code == 0
+    expected[Place.essay.path] = run_command("play 1 -o -").stdout
+    expect whole_disk() == expected
   })
 }
