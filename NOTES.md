@@ -23,6 +23,8 @@ None.
     and in the line-up if they came out solid. A hole has none, and keeps its usual outline.
 13. A hat doesn't change the game. After its first line, the story is the same as without it, and so
     are the captions and the mother's note.
+14. Unless I give `-o`, the only file that `play` replaces or adds is strip.svg itself, in the folder
+    that I'm in.
 
 ## Other rules
 - Only a shorter cousin's face is caught through a hole. A taller one looks over it, so Ada can
@@ -35,8 +37,11 @@ None.
   and shows no face until the next flash.
 - A hole keeps its seat and its height, and can be swapped like anyone else.
 - Fewer than four swaps is an unfinished game with blank frames, and not a game that stays put.
-- `play` replaces its output file without asking, but leaves it alone if a swap is refused. If
-  that file is a link, even the default strip.svg, it replaces the file that the link points to.
+- `play` replaces its output file without asking, but leaves it alone if a swap is refused.
+- A wrong deal, name or swap is refused before a link at strip.svg is. Refusing the link prints one
+  line, and no story.
+- A link that appears at strip.svg while `play` is saving is refused or replaced, and isn't followed.
+  The exception is one that takes the place of a named pipe or a device, which `play` writes to.
 - `deal`, `hint`, `solve` and `check` exit with 101 if they can't print, as on a full disk.
 - In the line-up, a solid cousin whose face isn't on the strip has their back turned.
 - A deal keeps its number. "Easiest" means that it has the most winning plans.

@@ -26,6 +26,9 @@ Build it with `stet build -o tmp/booth`.
 A swap is two names or initials, or `stay`. `play` also tells the story on standard error. It exits
 with 0 whether you win or lose, with 2 for a mistake in the command, and with 3 if it can't write.
 
+Without `-o`, `play` exits with 3 and changes nothing if strip.svg is a symbolic link, wherever it
+leads. A link that you name is followed, even with `-o strip.svg`.
+
 On the strip, a hole is dark with a white edge. It's dashed if it's behind somebody taller, and lit
 gold when a face is caught through it. Under each picture are the seats, with the front row at the
 bottom and holes in brackets. The line-up at the foot shows how the six came out. An
@@ -119,4 +122,6 @@ run time.
   matches its names, the note is on its card, and the cross is on the border under the right picture.
   Without Chromium this is skipped, and then nothing checks that a hole, a letter or the cross can be
   seen.
-- **The command line,** including reading names and saving the strip.
+- **The command line,** including reading names and saving the strip. On a simulated disk with random
+  files, folders and links, a plain `play` changes strip.svg itself or nothing. Nor does it follow a
+  link that's made while it saves. test/links.sh tries real links.

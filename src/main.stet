@@ -1,5 +1,6 @@
 // The driver: reads the command line, and prints or saves what the other modules make.
 import cli
+import file_details
 import io
 import system
 import ./album
@@ -43,14 +44,41 @@ fn show_deal(number: deals.Number) -> u8 {
 
 fn refuse(message: Str) -> u8 { io.report(2, "booth: {system.unquoted_line(message)}") }
 
-fn play(number: deals.Number, swaps: Swaps, out: Path?, birthday_name: Text?) -> u8 {
-  birthday = birthday_name.map(name => moves.parse_cousin(name)) catch problem {
+type StripIsLink {}
+
+// Nobody named this file, so the page mustn't go wherever a link there leads. An error calls it
+// plain strip.svg, as README.md does.
+fn save_as_strip(page: Str) {
+  here: Path = "."
+  path: Path = match file_details.metadata("strip.svg", follow: false)?.kind {
+    some(:link) => fail StripIsLink {}
+    some(:pipe | :char_device) => "strip.svg"  // A path from `inside` can't write to these.
+    // A save to this path refuses even a link that has been made since we looked.
+    else => here.inside("strip.svg") else panic("strip.svg is a plain name")
+  }
+
+  io.save_or_print(path, add => add(page)) catch e {
+    fail io.Error { ..e, path: e.path.trim_prefix("./") }
+  }
+}
+
+fn save(page: Str, out: cli.FileOrDash?) {
+  named = out else return save_as_strip(page)
+  io.save_or_print(named.path(), add => add(page))
+}
+
+fn play(number: deals.Number, swaps: Swaps, output: Output) -> u8 {
+  birthday = output.birthday.map(name => moves.parse_cousin(name)) catch problem {
     return refuse("--birthday: {problem.message()}")
   }
 
   game = moves.play_words(deals.deal(number), swaps) catch bad { return refuse(bad.message()) }
-  io.save_or_print(out, add => add(album.svg(number, game, birthday))) catch e {
-    return io.report(3, "booth: can't write the strip: {e}")
+  save(album.svg(number, game, birthday), output.out) catch e {
+    return match e {
+      StripIsLink(_) =>
+        io.report(3, "booth: strip.svg is a link, so use -o to name the file to write")
+      io.Error(reason) => io.report(3, "booth: can't write the strip: {reason}")
+    }
   }
 
   // This goes to standard error, so that it can't end up in a printed SVG.
@@ -101,10 +129,7 @@ fn main() -> u8 {
   command = cli.read<Command>("booth") catch e { return cli.report(e) }
   match command {
     :deal(number) => show_deal(number)
-    :play(number, swaps, output) => {
-      out: Path? = if output.out is some(named) { named.path() } else { "strip.svg" }
-      play(number, swaps, out, output.birthday)
-    }
+    :play(number, swaps, output) => play(number, swaps, output)
     :hint(number, swaps, help) => hint(number, swaps, help)
     :solve(number) => solve(number)
     :check => check()
