@@ -1,5 +1,9 @@
 #!/usr/bin/env python3
-"""Has Chromium print the built program's pages to PDF, with only the paper and its direction set."""
+"""Has Chromium print the built program's pages to PDF, with only the paper and its direction set.
+
+Each kind of page is measured on all four sheets. One of them, a different one for each page in turn,
+is also drawn by Chromium's PDF viewer, and print.js compares that with the screen.
+"""
 import base64
 import json
 import os
@@ -8,6 +12,7 @@ import shutil
 import signal
 import subprocess
 import sys
+import time
 import zlib
 from pathlib import Path
 
@@ -19,7 +24,15 @@ SHEETS = {
     for direction in ["upright", "landscape"]
 }
 
-GAMES = ["1 d-f c-f b-c a-c --birthday edie", "50 stay stay stay stay"]
+# Won, lost, unfinished and not begun, each with and without a birthday.
+GAMES = [
+    game + birthday
+    for birthday in [" --birthday edie", ""]
+    for game in ["1 d-f c-f b-c a-c", "50 stay stay stay stay", "1 d-f c-f", "67"]
+]
+
+# The screen and the PDF viewer smooth edges differently, which moves a square's colour by up to 16.
+MAX_LEVELS = 20
 
 
 class Browser:
@@ -55,6 +68,17 @@ class Browser:
     def open(self, url):
         self.call("Page.navigate", url=url)
         self.wait_for("method", "Page.loadEventFired")
+
+    def resize(self, width, height):
+        self.call("Emulation.setDeviceMetricsOverride", width=width, height=height, deviceScaleFactor=1, mobile=False)
+
+    def screenshot(self):
+        return self.call("Page.captureScreenshot", optimizeForSpeed=True)["data"]
+
+    def evaluate(self, script):
+        reply = self.call("Runtime.evaluate", expression=script, awaitPromise=True, returnByValue=True)
+        assert "exceptionDetails" not in reply, reply
+        return reply["result"]["value"]
 
     def close(self):
         self.process.communicate()
@@ -102,13 +126,41 @@ def fault_in_layout(pdf):
         return f"it fills {share:.0%} of the room between the margins"
 
 
+def fault_in_picture(browser, screen, pdf):
+    """Every part of the sheet has to look as it did on the screen."""
+    browser.resize(1700, 2400)
+    browser.open(f"{pdf.as_uri()}#toolbar=0&view=FitH")
+    checks = Path(__file__).with_name("print.js").read_text()
+
+    # The viewer doesn't say when it has finished drawing.
+    deadline = time.monotonic() + 30
+    while True:
+        worst = browser.evaluate(f"{{ {checks}; worstSquare('{screen}', '{browser.screenshot()}') }}")
+        if worst["levels"] <= MAX_LEVELS:
+            return None
+        if time.monotonic() > deadline:
+            return "the square at {x}, {y} differs from the screen by {levels} levels".format(**worst)
+
+
 def faults(browser, number, game):
     page = Path(f"page-{number}.svg").resolve()
     subprocess.run([os.environ["PROGRAM"], "play", *game.split(), "-o", page], capture_output=True, check=True)
     browser.open(page.as_uri())
-    for sheet, settings in SHEETS.items():
-        pdf = base64.b64decode(browser.call("Page.printToPDF", **settings)["data"])
-        if fault := fault_in_layout(pdf):
+    for window in [(800, 600), (1900, 1200)]:
+        browser.resize(*window)
+        box = browser.evaluate("document.documentElement.getBoundingClientRect().toJSON()")
+        if (box["width"], box["height"]) != (WIDTH, HEIGHT):
+            yield f"play {game}, in a window of {window}: it's {box['width']} by {box['height']}"
+    screen = browser.screenshot()
+
+    pdfs = {sheet: base64.b64decode(browser.call("Page.printToPDF", **SHEETS[sheet])["data"]) for sheet in SHEETS}
+    drawn = list(SHEETS)[(number + number // 4) % 4]
+    page.with_suffix(".pdf").write_bytes(pdfs[drawn])
+    for sheet, pdf in pdfs.items():
+        fault = fault_in_layout(pdf)
+        if sheet == drawn and not fault:
+            fault = fault_in_picture(browser, screen, page.with_suffix(".pdf"))
+        if fault:
             yield f"play {game}, on {sheet}: {fault}"
 
 
