@@ -25,6 +25,7 @@ None.
     are the captions and the mother's note.
 14. Unless I give `-o`, the only file that `play` replaces or adds is strip.svg itself, in the folder
     that I'm in.
+15. Whatever the page shows on screen is on the printed sheet too.
 
 ## Other rules
 - Only a shorter cousin's face is caught through a hole. A taller one looks over it, so Ada can
@@ -51,6 +52,8 @@ None.
   `--nudge` names its shorter cousin, and `--tell` wins if both are given. A won game gets neither.
 - The mother's cross is on the white border under the picture that's blamed, and clear of every
   picture. Her note always fits its card.
+- On screen, the page is 1,500 by 1,020 in any window. On paper it's centred, and it leaves the
+  choice of paper, direction and margins to whoever prints it.
 - The key on an unfinished page shows no face, and is the same for every game.
 - An upright hat would cover the face of the cousin who is one size taller, which rule 6 forbids. So
   when that cousin is seen behind the wearer, the hat is tipped to one side, at its full size.

@@ -41,6 +41,12 @@ too. That cousin wears a party hat in every picture that sees them, and in the l
 came out as a hole. If the hat would cover the face of somebody behind, it's tipped to one side. The
 game is the same as on any other day.
 
+## Printing
+To print a card, or any other page, open the SVG in Chromium and print it. Choose A4 or Letter, upright
+or landscape, and leave the other settings alone. The whole page comes out on one sheet, as large as
+the margins allow, so landscape gives the larger card. That was tried in Chromium 156, by printing to
+PDF, and in no other viewer.
+
 ## Hints
 A move is good if the game can still be won after it, and a game went wrong at its first move that
 wasn't. `hint` counts the good moves, but suggests none unless you ask.
@@ -122,6 +128,10 @@ run time.
   matches its names, the note is on its card, and the cross is on the border under the right picture.
   Without Chromium this is skipped, and then nothing checks that a hole, a letter or the cross can be
   seen.
+- **Printing.** test/print.py has Chromium print won, lost and unfinished pages, with and without a
+  birthday, on A4 and Letter both ways up. Each is uncut on one sheet, in proportion, and reaches the
+  margins. One sheet of each page is compared with the screen, which would show a lost hat or cross,
+  but maybe not one lost letter. Without Chromium this is skipped.
 - **The command line,** including reading names and saving the strip. On a simulated disk with random
   files, folders and links, a plain `play` changes strip.svg itself or nothing. Nor does it follow a
   link that's made while it saves. test/links.sh tries real links.

@@ -209,10 +209,14 @@ fn title(birthday: Cousin?) -> Html {
   written
 }
 
+// On paper the page takes the room between the margins, and its viewBox keeps it in proportion.
+const fit_to_paper: Html = `<style>@media print { :root { width: 100vw; height: 100vh } }</style>`
+
 pub fn svg(deal: Int, game: Strip, birthday: Cousin? = none) -> Text {
   page: Html = """
     <svg xmlns="http://www.w3.org/2000/svg" width="{page_width}" height="{page_height}" viewBox="0 0 {page_width} {page_height}">
     <title>Six Went Into the Booth, deal {deal}</title>
+    {fit_to_paper}
     <rect width="{page_width}" height="{page_height}" fill="{figures.page_colour}"/>
     {title(birthday)}
     {pencil.write(["deal {deal}"], 1350, 66, 1.6, blue_pencil)}
