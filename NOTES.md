@@ -1,7 +1,9 @@
 # Notes
 
 ## Open questions about the spec
-None.
+Should a plain `play` also refuse a strip.svg that's a named pipe or a device? It writes to them, which
+leaves one gap in rule 14: if another program swaps that pipe for a link just as `play` opens it, the
+link is followed. Refusing them would close the gap.
 
 ## What must always hold
 1. A cousin is hidden exactly when a taller, solid cousin is in front of them, and is then a hole
@@ -41,8 +43,8 @@ None.
 - `play` replaces its output file without asking, but leaves it alone if a swap is refused.
 - A wrong deal, name or swap is refused before a link at strip.svg is. Refusing the link prints one
   line, and no story.
-- A link that appears at strip.svg while `play` is saving is refused or replaced, and isn't followed.
-  The exception is one that takes the place of a named pipe or a device, which `play` writes to.
+- If strip.svg is an ordinary file or is missing, a link that appears there while `play` is saving is
+  refused or replaced, and isn't followed.
 - `deal`, `hint`, `solve` and `check` exit with 101 if they can't print, as on a full disk.
 - In the line-up, a solid cousin whose face isn't on the strip has their back turned.
 - A deal keeps its number. "Easiest" means that it has the most winning plans.

@@ -134,4 +134,4 @@ run time.
   but maybe not one lost letter. Without Chromium this is skipped.
 - **The command line,** including reading names and saving the strip. On a simulated disk with random
   files, folders and links, a plain `play` changes strip.svg itself or nothing. Nor does it follow a
-  link that's made while it saves. test/links.sh tries real links.
+  link that's made while it saves an ordinary file. test/links.sh tries real links.
