@@ -27,7 +27,9 @@ A swap is two names or initials, or `stay`. `play` also tells the story on stand
 with 0 whether you win or lose, with 2 for a mistake in the command, and with 3 if it can't write.
 
 Without `-o`, `play` exits with 3 and changes nothing if strip.svg is a symbolic link, wherever it
-leads. A link that you name is followed, even with `-o strip.svg`.
+leads. A link that you name is followed, even with `-o strip.svg`. A plain `play` does write to a
+strip.svg that's a named pipe or a device, and that leaves one gap: if another program swaps in a
+link for it just as `play` opens it, the link is followed.
 
 On the strip, a hole is dark with a white edge. It's dashed if it's behind somebody taller, and lit
 gold when a face is caught through it. Under each picture are the seats, with the front row at the
