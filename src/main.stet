@@ -1,11 +1,11 @@
 // The driver: reads the command line, and prints or saves what the other modules make.
 import cli
-import file_details
 import io
 import system
 import ./album
 import ./deals
 import ./moves
+import ./saving
 import ./solver
 import ./story
 import ./strip
@@ -14,15 +14,20 @@ import ./strip
 // taller cousin becomes a hole, until a flash catches a shorter cousin's face through them. Get
 // every face on the strip, and end with six solid children.
 type Command =
-  | deal(deal: deals.Number)  // show who sits where in a deal, from 1 to 67
-  | play(deal: deals.Number, swaps: Swaps, Output)  // draw the strip for swaps like ada-bo or stay
-  | hint(deal: deals.Number, swaps: Swaps, Help)  // say if you can win, or where it went wrong
-  | solve(deal: deals.Number)  // list every way to win a deal
-  | check  // confirm that every deal can be won, and only by losing somebody
+  // show who sits where in a deal, from 1 to 67
+  | deal(deal: deals.Number)
+  // draw the strip for swaps like ada-bo or stay
+  | play(deal: deals.Number, swaps: Swaps, PlayOptions)
+  // say if you can win, or where it went wrong
+  | hint(deal: deals.Number, swaps: Swaps, Help)
+  // list every way to win a deal
+  | solve(deal: deals.Number)
+  // confirm that every deal can be won, and only by losing somebody
+  | check
 
 type Swaps = List<Text> where it.size <= strip.flash_count, "can't be more than four"
 
-data Output {
+data PlayOptions {
   out: cli.FileOrDash?,  // where to write the SVG, if not strip.svg
   birthday: Text?,       // the cousin who gets a greeting and a party hat
 }
@@ -34,7 +39,7 @@ data Help {
 
 Command is cli.Cli
 Help is cli.Cli
-Output is cli.Cli { out as "-o --out FILE", birthday as "--birthday NAME" }
+PlayOptions is cli.Cli { out as "-o --out FILE", birthday as "--birthday NAME" }
 
 fn show_deal(number: deals.Number) -> u8 {
   Console.print("Deal {number}, with heights from 1 (shortest) to 6:")
@@ -44,41 +49,14 @@ fn show_deal(number: deals.Number) -> u8 {
 
 fn refuse(message: Str) -> u8 { io.report(2, "booth: {system.unquoted_line(message)}") }
 
-type StripIsLink {}
-
-// Nobody named this file, so the page mustn't go wherever a link there leads. An error calls it
-// plain strip.svg, as README.md does.
-fn save_as_strip(page: Str) {
-  here: Path = "."
-  path: Path = match file_details.metadata("strip.svg", follow: false)?.kind {
-    some(:link) => fail StripIsLink {}
-    some(:pipe | :char_device) => "strip.svg"  // A path from `inside` can't write to these.
-    // A save to this path refuses even a link that has been made since we looked.
-    else => here.inside("strip.svg") else panic("strip.svg is a plain name")
-  }
-
-  io.save_or_print(path, add => add(page)) catch e {
-    fail io.Error { ..e, path: e.path.trim_prefix("./") }
-  }
-}
-
-fn save(page: Str, out: cli.FileOrDash?) {
-  named = out else return save_as_strip(page)
-  io.save_or_print(named.path(), add => add(page))
-}
-
-fn play(number: deals.Number, swaps: Swaps, output: Output) -> u8 {
-  birthday = output.birthday.map(name => moves.parse_cousin(name)) catch problem {
+fn play(number: deals.Number, swaps: Swaps, options: PlayOptions) -> u8 {
+  birthday = options.birthday.map(name => moves.parse_cousin(name)) catch problem {
     return refuse("--birthday: {problem.message()}")
   }
 
   game = moves.play_words(deals.deal(number), swaps) catch bad { return refuse(bad.message()) }
-  save(album.svg(number, game, birthday), output.out) catch e {
-    return match e {
-      StripIsLink(_) =>
-        io.report(3, "booth: strip.svg is a link, so use -o to name the file to write")
-      io.Error(reason) => io.report(3, "booth: can't write the strip: {reason}")
-    }
+  saving.save(album.svg(number, game, birthday), options.out) catch failure {
+    return io.report(3, "booth: {failure.message}")
   }
 
   // This goes to standard error, so that it can't end up in a printed SVG.
@@ -129,7 +107,7 @@ fn main() -> u8 {
   command = cli.read<Command>("booth") catch e { return cli.report(e) }
   match command {
     :deal(number) => show_deal(number)
-    :play(number, swaps, output) => play(number, swaps, output)
+    :play(number, swaps, options) => play(number, swaps, options)
     :hint(number, swaps, help) => hint(number, swaps, help)
     :solve(number) => solve(number)
     :check => check()
