@@ -3,27 +3,25 @@ import ./moves
 import ./model { Model }
 import ./narrator { Account, seat_label }
 import ./reader
-import ./rules { Swap }
-import ./samples { Sample, every_ending, every_turning }
+import ./rules
+import ./samples { Opening, Sample, every_ending, every_turning }
+import ./solver { Plan }
 
 test "any game can be drawn, with a caption for each picture" (
   number: deals.Number,
-  plan: [Swap; 4],
-  flashes: Flashes,
+  opening: Opening,
 ) {
-  game = strip.play(deals.deal(number), plan[..flashes])
+  game = strip.play(deals.deal(number), opening)
   page = svg(number, game)
   expect page.count("class=\"frame\"") == 4
   for frame in game.frames {
     expect page.contains("aria-label=\"{story.swap_sentence(frame)}")
   }
 
-  expect page.contains("Who swaps next?") == (flashes < 4)
+  expect page.contains("Who swaps next?") == (opening.size < 4)
   expect page.contains("class=\"note\"") == (game.outcome() is :lost)
   expect page.contains("class=\"cross\"") == (game.outcome() is :lost)
 }
-
-type Flashes = Int where 0 <= it <= 4
 
 fn subset(bits: Int) -> List<Cousin> { Cousin.all.filter(cousin => (bits >> Int(cousin)) % 2 == 1) }
 
@@ -47,7 +45,7 @@ test "somebody who comes back at the last flash has the new smile in the line-up
 
 test "the line-up shows holes as holes, and no face that the strip lacks" (
   number: deals.Number,
-  plan: [Swap; 4],
+  plan: Plan,
 ) {
   game = strip.play(deals.deal(number), plan)
   drawn = line_up(game).into_text()
@@ -185,18 +183,17 @@ test "the hat goes when its wearer is lost, and comes back with them" {
 
 test "a picture has a hat exactly when the model sees the birthday cousin" (
   deal: deals.Number,
-  plan: [Swap; 4],
-  flashes: Flashes,
+  opening: Opening,
   birthday: Cousin,
 ) {
-  game = strip.play(deals.deal(deal), plan[..flashes])
+  game = strip.play(deals.deal(deal), opening)
   account = Sample { deal, game }.account()
   var expected = [0; 5]
   for index, flash in account.flashes {
     if flash.seen.contains(model.names[Int(birthday)]) { expected[index] = 1 }
   }
 
-  if flashes == 4 and not account.end.holes.has(Int(birthday)) { expected[4] = 1 }
+  if opening.size == 4 and not account.end.holes.has(Int(birthday)) { expected[4] = 1 }
   expect hat_counts(svg(deal, game, birthday)) == expected
 }
 
@@ -252,12 +249,11 @@ test "the cross, the note and the story blame the model's flash, once the game i
 
 test "an unfinished page has the key, and nothing but handwriting in its foot" (
   number: deals.Number,
-  plan: [Swap; 4],
-  flashes: Flashes,
+  opening: Opening,
 ) {
-  game = strip.play(deals.deal(number), plan[..flashes])
-  expect svg(number, game).contains(key_words) == (flashes < 4)
-  if flashes == 4 { return }
+  game = strip.play(deals.deal(number), opening)
+  expect svg(number, game).contains(key_words) == (opening.size < 4)
+  if opening.size == 4 { return }
   drawn = footer(game).into_text()
   letters = (story.ending(game) + key_words).replace(" ", "").size
   expect drawn.ends_with(key().text())

@@ -3,8 +3,8 @@ import file_details
 import server/scenarios { CommandResult, main_host, read_file, run_command, write_file }
 import ./model
 import ./reader
-import ./rules { Cousin, Swap }
-import ./samples { model_of }
+import ./rules { Cousin }
+import ./samples { Opening, Sample, model_of }
 
 fn with_tool(scene: fn()) { scenarios.run(main, autostart: false, scene) }
 
@@ -33,18 +33,16 @@ test "deal shows the deal that was asked for" with scenarios {
   })
 }
 
-type Plan = List<Swap> where it.size <= 4
-
 test "play replaces strip.svg with the page for that deal and those swaps" (
   number: deals.Number,
-  plan: Plan,
+  opening: Opening,
 ) with scenarios {
   with_tool(() => {
-    game = strip.play(deals.deal(number), plan)
+    sample = Sample(number, opening)
     write_file("strip.svg", "an earlier strip")
-    command = ["play {number}"] + moves.words_for(game)
-    expect run_command(command.join(" ")) == CommandResult { stderr: "{story.tell(game)}\n" }
-    expect read_file("strip.svg") == album.svg(number, game)
+    expect run_command("play {sample.arguments()}")
+      == CommandResult { stderr: "{story.tell(sample.game)}\n" }
+    expect read_file("strip.svg") == album.svg(number, sample.game)
   })
 }
 
@@ -114,17 +112,16 @@ test "--birthday greets that cousin, and then tells the same story" with scenari
 
 test "--birthday takes a name or an initial, and the page is that cousin's" (
   number: deals.Number,
-  plan: Plan,
+  opening: Opening,
   cousin: Cousin,
 ) with scenarios {
   with_tool(() => {
-    game = strip.play(deals.deal(number), plan)
-    command = (["play {number}"] + moves.words_for(game)).join(" ")
+    sample = Sample(number, opening)
     name = model.names[Int(cousin)]
     for typed in [name.upper_ascii(), name[..1].lower_ascii()] {
-      expect run_command("{command} --birthday {typed} -o -") == CommandResult {
-        stdout: album.svg(number, game, cousin),
-        stderr: "Happy birthday, {name}.\n{story.tell(game)}\n",
+      expect run_command("play {sample.arguments()} --birthday {typed} -o -") == CommandResult {
+        stdout: album.svg(number, sample.game, cousin),
+        stderr: "Happy birthday, {name}.\n{story.tell(sample.game)}\n",
       }
     }
   })
@@ -199,10 +196,10 @@ test "--nudge names a cousin and --tell gives the move, unless the game is won" 
   })
 }
 
-test "doing what --tell says wins, in at most four moves" (number: deals.Number, plan: Plan)
+test "doing what --tell says wins, in at most four moves" (number: deals.Number, opening: Opening)
     with scenarios {
   with_tool(() => {
-    var typed = (["{number}"] + moves.words_for(strip.play(deals.deal(number), plan))).join(" ")
+    var typed = Sample(number, opening).arguments()
     for _ in 0..4 {
       told = hinted("{typed} --tell")
       if told == "You have already won.\n" { break }
@@ -382,19 +379,19 @@ test "without -o, play changes strip.svg itself or nothing, whatever is on the d
   at_notes: Thing,
   at_essay: Thing,
   number: deals.Number,
-  plan: Plan,
+  opening: Opening,
 ) with scenarios {
   with_tool(() => {
     put(at_strip, :strip)
     put(at_notes, :notes)
     put(at_essay, :essay)
     var expected = whole_disk()
-    game = strip.play(deals.deal(number), plan)
-    played = run_command((["play {number}"] + moves.words_for(game)).join(" "))
+    sample = Sample(number, opening)
+    played = run_command("play {sample.arguments()}")
     match at_strip {
       :nothing | :file => {
-        expect played == CommandResult { stderr: "{story.tell(game)}\n" }
-        expected[Place.strip.path] = album.svg(number, game)
+        expect played == CommandResult { stderr: "{story.tell(sample.game)}\n" }
+        expected[Place.strip.path] = album.svg(number, sample.game)
       }
       :folder => expect played.exit_code == 3
       :link(_) => expect played == CommandResult {

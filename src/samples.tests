@@ -1,6 +1,7 @@
 // Booths and games for tests.
 import ./deals
 import ./model { Model }
+import ./moves
 import ./narrator { Account }
 import ./rules { Booth, Cousin, Swap }
 import ./strip { Strip }
@@ -23,7 +24,17 @@ pub fn model_of(start: Booth) -> Model {
   Model { lanes: [copy order[..3], copy order[3..]] }
 }
 
+// The swaps of a game that may not be over. A `solver.Plan` always has all four.
+pub type Opening = List<Swap> where it.size <= 4
+
 pub data Sample { deal: deals.Number, game: Strip }
+
+pub fn Sample.new(deal: deals.Number, swaps: [Swap]) -> Sample {
+  Sample { deal, game: strip.play(deals.deal(deal), swaps) }
+}
+
+// What a player types after `play` or `hint` for this game, as in "1 dev-fitz stay".
+pub fn Sample.arguments(self) -> Text { (["{@deal}"] + moves.words_for(@game)).join(" ") }
 
 pub fn Sample.account(self) -> Account {
   narrator.account(model_of(deals.deal(@deal)), @game.frames.map(frame => "{frame.swap.name}"))
