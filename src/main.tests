@@ -1,12 +1,12 @@
-// These tests run the real main on a simulated machine.
-import file_details
-import server/scenarios { CommandResult, main_host, read_file, run_command, write_file }
+// What each command prints, when the real main runs on a simulated machine. What `play` does to the
+// disk is in saving.tests.
+import server/scenarios { CommandResult, read_file, run_command }
 import ./model
 import ./reader
 import ./rules { Cousin }
 import ./samples { Opening, Sample, model_of }
 
-fn with_tool(scene: fn()) { scenarios.run(main, autostart: false, scene) }
+pub fn with_tool(scene: fn()) { scenarios.run(main, autostart: false, scene) }
 
 test "deal shows the seats" with scenarios {
   with_tool(() => {
@@ -30,19 +30,6 @@ test "deal shows the deal that was asked for" with scenarios {
       expect shown.starts_with("Deal {number},")
         and shown.contains(story.seating_plan(deals.deal(number)))
     }
-  })
-}
-
-test "play replaces strip.svg with the page for that deal and those swaps" (
-  number: deals.Number,
-  opening: Opening,
-) with scenarios {
-  with_tool(() => {
-    sample = Sample(number, opening)
-    write_file("strip.svg", "an earlier strip")
-    expect run_command("play {sample.arguments()}")
-      == CommandResult { stderr: "{story.tell(sample.game)}\n" }
-    expect read_file("strip.svg") == album.svg(number, sample.game)
   })
 }
 
@@ -123,24 +110,6 @@ test "--birthday takes a name or an initial, and the page is that cousin's" (
         stdout: album.svg(number, sample.game, cousin),
         stderr: "Happy birthday, {name}.\n{story.tell(sample.game)}\n",
       }
-    }
-  })
-}
-
-test "a refused birthday writes no file, and changes none" with scenarios {
-  with_tool(() => {
-    write_file("strip.svg", "an earlier strip")
-    for (arguments, message) in [
-      ("1 dev-fitz --birthday zoe", "--birthday: there's no cousin called \"zoe\""),
-      ("1 --birthday Cle -o card.svg", "--birthday: there's no cousin called \"Cle\""),
-      ("1 --birthday a-b -o -", "--birthday: there's no cousin called \"a-b\""),
-      ("1 --birthday=", "--birthday: there's no cousin called \"\""),
-      ("1 ada-edie --birthday stay", "--birthday: there's no cousin called \"stay\""),
-      ("1 ada-edie --birthday bo", "before flash 1: Ada and Edie aren't neighbours"),
-    ] {
-      expect run_command("play {arguments}")
-        == CommandResult { exit_code: 2, stderr: "booth: {message}\n" }
-      expect read_file("strip.svg") == "an earlier strip" and read_file("card.svg") is none
     }
   })
 }
@@ -273,176 +242,5 @@ test "a mistake is explained, and exits with 2" with scenarios {
     ] {
       expect run_command(arguments) == CommandResult { exit_code: 2, stderr: "booth: {message}\n" }
     }
-  })
-}
-
-test "the strip goes to strip.svg, to a named file or to standard output" with scenarios {
-  with_tool(() => {
-    printed = run_command("play 1 d-f -o -").stdout
-    expect printed.starts_with("<svg ") and printed.ends_with("</svg>\n")
-    expect run_command("play 1 d-f -o mine.svg").stdout == ""
-    expect read_file("mine.svg") == printed and read_file("strip.svg") is none
-    expect run_command("play 1 d-f").stdout == ""
-    expect read_file("strip.svg") == printed
-
-    // A refused swap leaves the last strip alone.
-    expect run_command("play 1 a-e").exit_code == 2
-    expect read_file("strip.svg") == printed
-  })
-}
-
-test "a strip that can't be written exits with 3" with scenarios {
-  with_tool(() => {
-    expect run_command("play 1 -o nowhere/strip.svg") == CommandResult {
-      exit_code: 3,
-      stderr: "booth: can't write the strip: \"nowhere/strip.svg\": no such file or folder\n",
-    }
-  })
-}
-
-test "play replaces the file that's named, or else strip.svg, and leaves the rest" with scenarios {
-  (arguments, out, earlier) = each(
-    ("1 d-f", "strip.svg", "strip.svg"),
-    ("1 d-f c-f b-c a-c --birthday edie -o card.svg", "card.svg", "strip.svg"),
-    ("50 stay stay stay stay -o strip.svg", "strip.svg", "strip.svg"),
-    ("1 d-f -o papers/card.svg", "papers/card.svg", "strip.svg/essay.txt"),
-  )
-  with_tool(() => {
-    write_file(earlier, "earlier")
-    write_file("papers/essay.txt", "my essay")
-    printed = run_command("play {arguments} -o -")
-    expect run_command("play {arguments}") == CommandResult { stderr: printed.stderr }
-    expect read_file(out) == printed.stdout and read_file("papers/essay.txt") == "my essay"
-    if earlier != out { expect read_file(earlier) == "earlier" }
-  })
-}
-
-test "a folder called strip.svg is left alone, and a wrong swap is refused first" with scenarios {
-  with_tool(() => {
-    write_file("strip.svg/essay.txt", "my essay")
-    expect run_command("play 1") == CommandResult {
-      exit_code: 3,
-      stderr: "booth: can't write the strip: \"strip.svg\": it's a folder\n",
-    }
-
-    expect run_command("play 1 ada-edie") == CommandResult {
-      exit_code: 2,
-      stderr: "booth: before flash 1: Ada and Edie aren't neighbours\n",
-    }
-
-    expect read_file("strip.svg/essay.txt") == "my essay"
-  })
-}
-
-// The working folder is /here, and /papers is beside it.
-table Place | path: Text {
-  strip     | "/here/strip.svg"
-  notes     | "/here/notes.txt"
-  essay     | "/papers/essay.txt"
-  papers    | "/papers"
-  nowhere   | "/nowhere/strip.svg"
-}
-
-type Thing = nothing | file | folder | link(Place)
-
-fn put(thing: Thing, place: Place) {
-  at = system.any_path(place.path)
-  main_host().run_function(() => {
-    io.make_folders("/papers")
-    match thing {
-      :nothing => {}
-      :file => io.save(at, "my {place.name}")
-      :folder => io.make_folders(at)
-      :link(target) => file_details.make_symlink(system.any_path("..{target.path}"), at)
-    }
-  })
-}
-
-// Every path on the disk, with what it holds or where it leads.
-fn whole_disk() -> Map<Text, Text> {
-  main_host().run_function(() => {
-    root = io.Folder.open_to_read("/")
-    Map.of(root.walk("", _ => true), entry => {
-      held: Text = match entry.stat.kind {
-        :file => root.read_text(entry.name)
-        :link => "a link to {file_details.link_target_in(root, entry.name).utf8_lossy()}"
-        else => "a {entry.stat.kind}"
-      }
-
-      ("/{entry.name}", held)
-    })
-  })
-}
-
-test "without -o, play changes strip.svg itself or nothing, whatever is on the disk" (
-  at_strip: Thing,
-  at_notes: Thing,
-  at_essay: Thing,
-  number: deals.Number,
-  opening: Opening,
-) with scenarios {
-  with_tool(() => {
-    put(at_strip, :strip)
-    put(at_notes, :notes)
-    put(at_essay, :essay)
-    var expected = whole_disk()
-    sample = Sample(number, opening)
-    played = run_command("play {sample.arguments()}")
-    match at_strip {
-      :nothing | :file => {
-        expect played == CommandResult { stderr: "{story.tell(sample.game)}\n" }
-        expected[Place.strip.path] = album.svg(number, sample.game)
-      }
-      :folder => expect played.exit_code == 3
-      :link(_) => expect played == CommandResult {
-        exit_code: 3,
-        stderr: "booth: strip.svg is a link, so use -o to name the file to write\n",
-      }
-    }
-
-    expect whole_disk() == expected
-  })
-}
-
-test "a link that's put at strip.svg while play is saving isn't followed" with scenarios {
-  // The disk swaps the name just before one of play's lookups, and fails the test if play is
-  // fooled.
-  (lookup, trick) = (each(0..=24), each(0..6))
-  with_tool(() => {
-    put(each(Thing.nothing, Thing.file), :strip)
-    main_host().edit_disk(disk => disk.simulate_swap_attack("/here", 6 * lookup + trick))
-    played = run_command("play 1")
-    if main_host().edit_disk(disk => disk.was_swapped()) {
-      expect lookup < 24  // Otherwise there may be later lookups to try.
-    } else {
-      expect played.exit_code == 0
-    }
-  })
-}
-
-test "a link at strip.svg hides no mistake, and doesn't stop an -o for elsewhere" with scenarios {
-  with_tool(() => {
-    mistakes = ["play 68", "play 1 --birthday zoe", "play 1 ada-edie"]
-    (refusals, printed) = (mistakes.map(typed => run_command(typed)), run_command("play 1 -o -"))
-    put(:file, :essay)
-    put(:link(each(Place.all)), :strip)
-    var expected = whole_disk()
-    expect refusals.all(refusal => refusal.exit_code == 2)
-    expect mistakes.map(typed => run_command(typed)) == refusals
-    expect run_command("play 1 -o -") == printed
-    expect run_command("play 1 -o card.svg") == CommandResult { stderr: printed.stderr }
-    expected["/here/card.svg"] = printed.stdout
-    expect whole_disk() == expected
-  })
-}
-
-test "-o strip.svg follows a link, to a file or to a free name" with scenarios {
-  with_tool(() => {
-    put(each(Thing.nothing, Thing.file), :essay)
-    put(:link(:essay), :strip)
-    var expected = whole_disk()
-    expect run_command("play 1 -o strip.svg").exit_code == 0
-    expected[Place.essay.path] = run_command("play 1 -o -").stdout
-    expect whole_disk() == expected
   })
 }
