@@ -20,6 +20,17 @@ test "deal shows the seats" with scenarios {
 
         """,
     }
+
+    expect run_command("deal 67") == CommandResult {
+      stdout: """
+        Deal 67, with heights from 1 (shortest) to 6:
+          back    3 Cleo    5 Edie
+          middle  1 Ada     6 Fitz
+          front   2 Bo      4 Dev
+                    camera
+
+        """,
+    }
   })
 }
 
@@ -147,6 +158,8 @@ test "--nudge names a cousin and --tell gives the move, unless the game is won" 
     expect hinted("16 --nudge --tell")
       == "You can still win.\nGood moves at flash 1: 2 of 8.\nTry cleo-edie.\n"
     expect hinted("16 --tell --nudge") == hinted("16 --tell")
+    expect hinted("67 b-a f-e e-d --tell")
+      == "You can still win.\nGood moves at flash 4: 1 of 8.\nTry dev-edie.\n"
     expect hinted("1 F-D d-a stay --tell") == """
       It went wrong at flash 2 (ada-dev). Nothing could save Ada or Cleo.
       Go back to: play 1 dev-fitz
@@ -198,6 +211,19 @@ test "hint refuses what play refuses, in the same words" with scenarios {
   })
 }
 
+test "solve prints each way to win on a line of its own" with scenarios {
+  with_tool(() => {
+    expect run_command("solve 30") == CommandResult {
+      stdout: """
+        ada-bo edie-fitz dev-fitz dev-fitz
+        ada-bo edie-fitz dev-fitz dev-edie
+        ada-bo edie-fitz cleo-edie cleo-edie
+
+        """,
+    }
+  })
+}
+
 test "what solve prints wins when it's played" with scenarios {
   with_tool(() => {
     number = each(1, 30, 67)
@@ -233,6 +259,7 @@ test "a mistake is explained, and exits with 2" with scenarios {
   with_tool(() => {
     for (arguments, message) in [
       ("deal 0", "DEAL must be 1 to 67 (see --help)"),
+      ("deal 68", "DEAL must be 1 to 67 (see --help)"),
       ("solve 68", "DEAL must be 1 to 67 (see --help)"),
       ("play 1 stay stay stay stay stay", "SWAPS: can't be more than four (see --help)"),
       ("play 1 stay a-e", "before flash 2: Ada and Edie aren't neighbours"),

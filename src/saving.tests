@@ -3,6 +3,7 @@ import server/scenarios { CommandResult, main_host, run_command, write_file }
 import ./album
 import ./deals
 import ./main { with_tool }
+import ./moves
 import ./samples { Opening, Sample }
 import ./story
 
@@ -107,6 +108,30 @@ test "without -o, play changes strip.svg itself or nothing, whatever is on the d
   })
 }
 
+test "if --birthday is given twice, the page that's saved is the last cousin's" with scenarios {
+  with_tool(() => {
+    game = moves.play_words(deals.deal(67), ["a-b", "e-f", "d-e", "d-e"])
+    page = album.svg(67, game, :bo)
+    expect page.contains("Happy birthday, Bo.") and not page.contains("Happy birthday, Ada.")
+
+    var expected = whole_disk()
+    expected[Place.strip.path] = page
+    played = run_command("play 67 a-b e-f d-e d-e --birthday ada --birthday bo")
+    expect played.exit_code == 0 and played.stdout == "" and played.stderr.ends_with("You win.\n")
+    expect whole_disk() == expected
+  })
+}
+
+test "only play writes a file" with scenarios {
+  with_tool(() => {
+    for command in ["deal 67", "solve 30", "check", "hint 67 b-a f-e e-d --tell"] {
+      expect run_without_writing(command).exit_code == 0
+    }
+
+    expect run_without_writing("deal 68").exit_code == 2
+  })
+}
+
 test "a refused name or swap writes no file, and changes none" with scenarios {
   with_tool(() => {
     write_file("strip.svg", "an earlier strip")
@@ -118,6 +143,7 @@ test "a refused name or swap writes no file, and changes none" with scenarios {
       ("1 ada-edie --birthday stay", "--birthday: there's no cousin called \"stay\""),
       ("1 ada-edie --birthday bo", "before flash 1: Ada and Edie aren't neighbours"),
       ("1 a-e", "before flash 1: Ada and Edie aren't neighbours"),
+      ("1 stay stay stay stay stay", "SWAPS: can't be more than four (see --help)"),
     ] {
       expect run_without_writing("play {arguments}")
         == CommandResult { exit_code: 2, stderr: "booth: {message}\n" }
