@@ -7,6 +7,7 @@ import ./mother
 import ./pencil
 import ./photo
 import ./rules { Booth, Cousin }
+import ./shapes { Point }
 import ./story
 import ./strip { Frame, Strip, flash_count }
 
@@ -91,44 +92,61 @@ fn captions(game: Strip) -> Html {
   Html.join(written)
 }
 
-// The six as they came out, which is the only place to see what the last flash did. Anyone whose
-// face isn't on the strip has their back turned, so that the page never shows it.
-fn line_up(game: Strip, birthday: Cousin? = none) -> Html {
-  (width, height) = (2 * photo.width + border, footer_height - 2 * border)
-  var cousins = List<Html>(), names = List<Html>()
-  for index, cousin in Cousin.all {
-    sitter = game.now.seats[game.now.seat_of(cousin)]
-    var figure = if not sitter.is_solid() {
-      Html.join([
-        figures.gap(cousin, is_lit: false, opacity: 1.0),
-        figures.cut_edge(cousin, is_lit: false),
-      ])
-    } else if game.has_face_of(cousin) {
-      figures.solid(sitter)
-    } else {
-      figures.turned_away(cousin)
-    }
-
-    if sitter.is_solid() and birthday == cousin { figure.add(hat.draw(:upright)) }
-
-    x = 52 + 95 * index + 4 * index * index
-    cousins.push("<g transform='translate({x} {38 - 6 * index}) scale(.84)'>{figure}</g>")
-    names.push(
-      pencil.write(
-        [cousin.title],
-        frame_left(0) + x - 14,
-        footer_top + footer_height - 4,
-        0.75,
-        lead_pencil,
-      )
-    )
+// A cousin as they came out. Anyone whose face isn't on the strip has their back turned, so that
+// the page never shows it.
+fn line_up_figure(game: Strip, cousin: Cousin, birthday: Cousin?) -> Html {
+  sitter = game.now.seats[game.now.seat_of(cousin)]
+  if not sitter.is_solid() {
+    return Html.join([
+      figures.gap(cousin, is_lit: false, opacity: 1.0),
+      figures.cut_edge(cousin, is_lit: false),
+    ])
   }
 
+  var figure = if game.has_face_of(cousin) {
+    figures.solid(sitter)
+  } else {
+    figures.turned_away(cousin)
+  }
+
+  if birthday == cousin { figure.add(hat.draw(:upright)) }
+  figure
+}
+
+// Where the top of each cousin's hair is in the line-up's picture. Taller cousins are wider, so
+// they stand further apart. Each is only a little higher than the last, so that every face fits.
+table line_up_spot(cousin: Cousin) -> Point {
+  :ada  => (52, 38)
+  :bo   => (151, 32)
+  :cleo => (258, 26)
+  :dev  => (373, 20)
+  :edie => (496, 14)
+  :fitz => (627, 8)
+}
+
+// The figures are shrunk, so that all six fit side by side.
+fn on_spot(cousin: Cousin, figure: Html) -> Html {
+  (x, y) = line_up_spot(cousin)
+  "<g transform='translate({x} {y}) scale(.84)'>{figure}</g>"
+}
+
+// On the card's bottom border, roughly centred under its owner.
+fn line_up_name(cousin: Cousin) -> Html {
+  (x, _) = line_up_spot(cousin)
+  (half_a_name, gap_below) = (14, 4)
+  baseline = footer_top + footer_height - gap_below
+  pencil.write([cousin.title], frame_left(0) + x - half_a_name, baseline, 0.75, lead_pencil)
+}
+
+// The six as they came out, which is the only place to see what the last flash did.
+fn line_up(game: Strip, birthday: Cousin? = none) -> Html {
+  (width, height) = (2 * photo.width + border, footer_height - 2 * border)
+  cousins = Cousin.all.map(cousin => on_spot(cousin, line_up_figure(game, cousin, birthday)))
   """
     {card(strip_left, footer_top, width + 2 * border, footer_height)}
     <svg x="{frame_left(0)}" y="{footer_top + border}" width="{width}" height="{height}">
     {photo.curtain(width, height)}{Html.join(cousins.reversed())}</svg>
-    {names}
+    {Cousin.all.map(line_up_name)}
     """
 }
 
@@ -200,13 +218,19 @@ fn footer(game: Strip, birthday: Cousin? = none) -> Html {
   }
 }
 
-fn title(birthday: Cousin?) -> Html {
-  var written = pencil.write(["Six Went Into the Booth"], 46, 66, 2.5, white_pencil)
-  if birthday is some(cousin) {
-    written.add(pencil.write([story.greeting(cousin)], 770, 66, 2.2, gold_pencil))
+// The line across the top: the title, any greeting, and the deal's number.
+fn heading(deal: Int, birthday: Cousin?) -> Html {
+  baseline = 66
+  greeting: Html = if birthday is some(cousin) {
+    pencil.write([story.greeting(cousin)], 770, baseline, 2.2, gold_pencil)
+  } else {
+    ""
   }
 
-  written
+  """
+    {pencil.write(["Six Went Into the Booth"], 46, baseline, 2.5, white_pencil)}{greeting}
+    {pencil.write(["deal {deal}"], 1350, baseline, 1.6, blue_pencil)}
+    """
 }
 
 // On paper the page takes the room between the margins, and its viewBox keeps it in proportion.
@@ -218,8 +242,7 @@ pub fn svg(deal: Int, game: Strip, birthday: Cousin? = none) -> Text {
     <title>Six Went Into the Booth, deal {deal}</title>
     {fit_to_paper}
     <rect width="{page_width}" height="{page_height}" fill="{figures.page_colour}"/>
-    {title(birthday)}
-    {pencil.write(["deal {deal}"], 1350, 66, 1.6, blue_pencil)}
+    {heading(deal, birthday)}
     {photo_strip(game, birthday)}
     {captions(game)}
     {footer(game, birthday)}
