@@ -35,7 +35,7 @@ fn card(x: Int, y: Int, width: Int, height: Int) -> Html {
     """
 }
 
-fn photo_strip(game: Strip, birthday: Cousin? = none) -> Html {
+fn photo_strip(game: Strip, birthday: Cousin?) -> Html {
   width = flash_count * (photo.width + border) + border
   var page = card(strip_left, strip_top, width, photo.height + 2 * border)
   for index in 0..flash_count {
@@ -139,7 +139,7 @@ fn line_up_name(cousin: Cousin) -> Html {
 }
 
 // The six as they came out, which is the only place to see what the last flash did.
-fn line_up(game: Strip, birthday: Cousin? = none) -> Html {
+fn line_up(game: Strip, birthday: Cousin?) -> Html {
   (width, height) = (2 * photo.width + border, footer_height - 2 * border)
   cousins = Cousin.all.map(cousin => on_spot(cousin, line_up_figure(game, cousin, birthday)))
   """
@@ -207,7 +207,7 @@ fn key() -> Html {
   pencil.write(lines, frame_left(0), footer_top + 112, 1.0, blue_pencil)
 }
 
-fn footer(game: Strip, birthday: Cousin? = none) -> Html {
+fn footer(game: Strip, birthday: Cousin?) -> Html {
   match game.outcome() {
     :unfinished => Html.join([
       pencil.write([story.ending(game)], frame_left(0), footer_top + 72, 1.4, white_pencil),
@@ -236,7 +236,7 @@ fn heading(deal: Int, birthday: Cousin?) -> Html {
 // On paper the page takes the room between the margins, and its viewBox keeps it in proportion.
 const fit_to_paper: Html = `<style>@media print { :root { width: 100vw; height: 100vh } }</style>`
 
-pub fn svg(deal: Int, game: Strip, birthday: Cousin? = none) -> Text {
+pub fn svg(deal: Int, game: Strip, birthday: Cousin?) -> Text {
   page: Html = """
     <svg xmlns="http://www.w3.org/2000/svg" width="{page_width}" height="{page_height}" viewBox="0 0 {page_width} {page_height}">
     <title>Six Went Into the Booth, deal {deal}</title>

@@ -12,7 +12,7 @@ test "any game can be drawn, with a caption for each picture" (
   opening: Opening,
 ) {
   game = strip.play(deals.deal(number), opening)
-  page = svg(number, game)
+  page = svg(number, game, none)
   expect page.count("class=\"frame\"") == 4
   for frame in game.frames {
     expect page.contains("aria-label=\"{story.swap_sentence(frame)}")
@@ -38,9 +38,9 @@ test "every note that the mother could write fits on her paper" {
 
 test "somebody who comes back at the last flash has the new smile in the line-up" {
   game = moves.play_words(deals.seated("ABC DEF"), ["stay", "b-c", "b-c", "a-b"])
-  expect not photo_strip(game).text().contains("changed-smile")
-  expect line_up(game).text().count("changed-smile") == 1
-  expect svg(1, game).contains("Bo has a new smile.")
+  expect not photo_strip(game, none).text().contains("changed-smile")
+  expect line_up(game, none).text().count("changed-smile") == 1
+  expect svg(1, game, none).contains("Bo has a new smile.")
 }
 
 test "the line-up shows holes as holes, and no face that the strip lacks" (
@@ -48,7 +48,7 @@ test "the line-up shows holes as holes, and no face that the strip lacks" (
   plan: Plan,
 ) {
   game = strip.play(deals.deal(number), plan)
-  drawn = line_up(game).into_text()
+  drawn = line_up(game, none).into_text()
   for cousin in Cousin.all {
     is_hole = game.holes().has(cousin)
     expect drawn.contains("hole {cousin.name}") == is_hole
@@ -60,7 +60,7 @@ test "the pictures are side by side in order, and a frame with no flash has nobo
   flashes = each(0..=4)
   game =
     moves.play_words(deals.deal(1), ["d-f", "c-f", "b-c", "a-c"].map(word => "{word}")[..flashes])
-  windows = reader.windows(svg(1, game))
+  windows = reader.windows(svg(1, game, none))
   expect windows.size == 4
   expect windows[0].left > 0 and windows[3].right < page_width
   for index, window in windows {
@@ -68,7 +68,7 @@ test "the pictures are side by side in order, and a frame with no flash has nobo
     expect window.top == windows[0].top
     if index > 0 { expect window.left > windows[index - 1].right }
     if game.frames.get(index) is some(frame) {
-      expect window.markup.trim() == photo.picture(frame.booth).text()
+      expect window.markup.trim() == photo.picture(frame.booth, none).text()
     } else {
       expect not window.markup.contains("<path")
     }
@@ -110,7 +110,7 @@ test "every word on the page is the model's, and is under the picture that it's 
   set_time_limit(120s)
   for sample in every_ending() {
     account = sample.account()
-    page = svg(sample.deal, sample.game)
+    page = svg(sample.deal, sample.game, none)
     written = reader.writings(page).sorted_by(writing => writing.x)
     windows = reader.windows(page)
     heading = written.filter(writing => writing.y < windows[0].top).map(writing => writing.text)
@@ -138,7 +138,7 @@ test "a birthday adds its greeting between the title and the deal's number, and 
     page = svg(sample.deal, sample.game, Cousin.all[index % 6])
     var written = reader.writings(page)
     greeting = written.remove(1)
-    expect written == reader.writings(svg(sample.deal, sample.game))
+    expect written == reader.writings(svg(sample.deal, sample.game, none))
     expect greeting.text == "Happy birthday, {model.names[index % 6]}."
     expect written[0].x < greeting.x < written[1].x and greeting.y == written[0].y
   }
@@ -148,7 +148,7 @@ test "the line-up shows each cousin as the model leaves them" {
   set_time_limit(120s)
   for sample in every_ending().filter(sample => sample.game.frames.size == 4) {
     end = sample.account().end
-    drawn = footer(sample.game).into_text()
+    drawn = footer(sample.game, none).into_text()
     for child, cousin in Cousin.all {
       is_solid = not end.holes.has(child)
       is_facing = is_solid and end.faces.has(child)
@@ -177,7 +177,7 @@ test "the hat goes when its wearer is lost, and comes back with them" {
   ] {
     game = moves.play_words(deals.deal(1), words.words().map(word => "{word}"))
     expect hat_counts(svg(1, game, birthday)) == counts
-    expect hat_counts(svg(1, game)) == [0, 0, 0, 0, 0]
+    expect hat_counts(svg(1, game, none)) == [0, 0, 0, 0, 0]
   }
 }
 
@@ -202,7 +202,7 @@ test "in the line-up, the birthday cousin has the only hat, unless the model lea
   worn = hat.draw(:upright).into_text()
   for sample in every_ending().filter(sample => sample.game.frames.size == 4) {
     end = sample.account().end
-    plain = footer(sample.game).into_text()
+    plain = footer(sample.game, none).into_text()
     expect not plain.contains(worn)
     for child, cousin in Cousin.all {
       figure = if end.faces.has(child) {
@@ -224,23 +224,23 @@ test "the cross, the note and the story blame the model's flash, once the game i
   var blamed = Set<Int>()
   for sample in every_turning(each(1, 30, 67)) {
     index = sample.account().mistake() else {
-      expect reader.crosses(svg(sample.deal, sample.game)).is_empty()
+      expect reader.crosses(svg(sample.deal, sample.game, none)).is_empty()
       continue
     }
 
     var game = copy sample.game
     while game.frames.size < 4 {
-      expect not svg(sample.deal, game).contains("wrong")
-        and reader.crosses(svg(sample.deal, game)).is_empty()
+      expect not svg(sample.deal, game, none).contains("wrong")
+        and reader.crosses(svg(sample.deal, game, none)).is_empty()
       game.take_picture(:stay)
     }
 
-    page = svg(sample.deal, game)
+    page = svg(sample.deal, game, none)
     window = reader.windows(page)[index]
     [(x, y)] = reader.crosses(page) else panic("a lost game has one cross")
     expect window.left < x < window.right and window.bottom < y < window.bottom + border
     expect page.contains("wrong in the {["first", "second", "third", "fourth"][index]} picture.")
-    expect story.tell(game).contains("wrong at flash {index + 1} ")
+    expect story.tell(game, none).contains("wrong at flash {index + 1} ")
     _ = blamed.add(index)
   }
 
@@ -252,9 +252,9 @@ test "an unfinished page has the key, and nothing but handwriting in its foot" (
   opening: Opening,
 ) {
   game = strip.play(deals.deal(number), opening)
-  expect svg(number, game).contains(key_words) == (opening.size < 4)
+  expect svg(number, game, none).contains(key_words) == (opening.size < 4)
   if opening.size == 4 { return }
-  drawn = footer(game).into_text()
+  drawn = footer(game, none).into_text()
   letters = (story.ending(game) + key_words).replace(" ", "").size
   expect drawn.ends_with(key().text())
   expect drawn.count("<") == letters + 2 * drawn.count("aria-label")

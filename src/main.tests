@@ -119,7 +119,7 @@ test "--birthday takes a name or an initial, and the page is that cousin's" (
     for typed in [name.upper_ascii(), name[..1].lower_ascii()] {
       expect run_command("play {sample.arguments()} --birthday {typed} -o -") == CommandResult {
         stdout: album.svg(number, sample.game, cousin),
-        stderr: "Happy birthday, {name}.\n{story.tell(sample.game)}\n",
+        stderr: "Happy birthday, {name}.\n{story.tell(sample.game, none)}\n",
       }
     }
   })

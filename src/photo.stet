@@ -31,7 +31,7 @@ fn on_floor(cousin: Cousin, figure: Html) -> Html {
   "<g transform='translate(0 {height + 3 - shapes.height(cousin)})'>{figure}</g>"
 }
 
-fn lane(booth: Booth, front: Seat, birthday: Cousin? = none) -> Html {
+fn lane(booth: Booth, front: Seat, birthday: Cousin?) -> Html {
   var layers = List<Html>()
 
   // Tallest first, so that a smaller hole shows inside a larger.
@@ -75,7 +75,7 @@ fn lane(booth: Booth, front: Seat, birthday: Cousin? = none) -> Html {
 
 fn is_lit(booth: Booth, seat: Seat) -> Bool { booth.sight(seat) is :returning }
 
-pub fn picture(booth: Booth, birthday: Cousin? = none) -> Html {
+pub fn picture(booth: Booth, birthday: Cousin?) -> Html {
   """
     {curtain(width, height)}
     <g transform="translate(86)">{lane(booth, 0, birthday)}</g>

@@ -25,7 +25,7 @@ test "in every lane, the faces that the layers leave uncovered are those that th
   expect booths.size == 120 * 27
   for booth in booths {
     sitters = booth.seats[..3]
-    svg = lane(booth, 0).into_text()
+    svg = lane(booth, 0, none).into_text()
     layers = sitters.map(sitter => svg.find_bytes("solid {sitter.cousin.name}"))
     for row, sitter in sitters {
       var is_uncovered = layers[row] is not none
@@ -49,14 +49,14 @@ test "in every lane, the faces that the layers leave uncovered are those that th
 test "the right lane is drawn just as the left one is" {
   for booth in every_lane() {
     mirror = booth.swapped(:front_row).swapped(:middle_row).swapped(:back_row)
-    expect lane(mirror, 3).text() == lane(booth, 0).text()
+    expect lane(mirror, 3, none).text() == lane(booth, 0, none).text()
   }
 }
 
 test "in every lane, a birthday adds nothing but a hat, on that cousin if they're seen" {
   set_time_limit(120s)
   for booth in every_lane() {
-    plain = lane(booth, 0).into_text()
+    plain = lane(booth, 0, none).into_text()
     mirror = booth.swapped(:front_row).swapped(:middle_row).swapped(:back_row)
     seen = booth.who_is(:seen).filter(cousin => booth.seat_of(cousin) < 3)
     for seat, sitter in booth.seats {
@@ -78,7 +78,7 @@ test "in every lane, a birthday adds nothing but a hat, on that cousin if they'r
 
 test "everyone is wholly in their own lane's half of the picture" {
   for booth in every_seating() {
-    lanes = reader.after_each(picture(booth).text(), "<g transform=\"translate")
+    lanes = reader.after_each(picture(booth, none).text(), "<g transform=\"translate")
     for seat, sitter in booth.seats {
       [own] =
         lanes.filter(drawn => drawn.contains("solid {sitter.cousin.name}")) else panic("drawn once")

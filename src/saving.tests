@@ -94,8 +94,8 @@ test "without -o, play changes strip.svg itself or nothing, whatever is on the d
     played = run_command("play {sample.arguments()}")
     match at_strip {
       :nothing | :file => {
-        expect played == CommandResult { stderr: "{story.tell(sample.game)}\n" }
-        expected[Place.strip.path] = album.svg(number, sample.game)
+        expect played == CommandResult { stderr: "{story.tell(sample.game, none)}\n" }
+        expected[Place.strip.path] = album.svg(number, sample.game, none)
       }
       :folder => expect played.exit_code == 3
       :link(_) => expect played == CommandResult {

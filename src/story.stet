@@ -83,7 +83,7 @@ fn blame(game: Strip) -> Text? {
 
 pub fn greeting(cousin: Cousin) -> Text { "Happy birthday, {cousin.title}." }
 
-pub fn tell(game: Strip, birthday: Cousin? = none) -> Text {
+pub fn tell(game: Strip, birthday: Cousin?) -> Text {
   var text = ""
   if birthday is some(cousin) { text.add("{greeting(cousin)}\n") }
   for index, frame in game.frames {

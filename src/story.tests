@@ -28,7 +28,7 @@ test "the story is the model's, however a game stands" {
       expected.push(account.blame(account.mistake() else panic("a lost game went wrong")))
     }
 
-    expect tell(sample.game) == expected.join("\n")
+    expect tell(sample.game, none) == expected.join("\n")
   }
 }
 
@@ -67,5 +67,5 @@ test "what's played after a mistake changes neither the hint nor the blame in th
     expect hint(deal, strip.play(start, game.swaps()[..size]), :whole_move) == told
   }
 
-  expect tell(game).lines().last() == told.lines().first()
+  expect tell(game, none).lines().last() == told.lines().first()
 }
