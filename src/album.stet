@@ -61,7 +61,7 @@ fn seating_plan(booth: Booth, x: Int) -> Html {
   var plan: Html =
     "<path d='M{x + 122} {caption_top - 14}l1 68' stroke='{blue_pencil}' opacity='.5'/>"
   for lane in 0..2 {
-    labels = booth.seats[3 * lane..3 * lane + 3].reversed().map(sitter => story.label(sitter))
+    labels = rules.seats_in(lane).reversed().map(seat => story.label(booth.seats[seat]))
     plan.add(pencil.write(labels, x + 4 + 60 * lane, caption_top, 1.0, blue_pencil))
   }
 
@@ -95,7 +95,7 @@ fn captions(game: Strip) -> Html {
 // A cousin as they came out. Anyone whose face isn't on the strip has their back turned, so that
 // the page never shows it.
 fn line_up_figure(game: Strip, cousin: Cousin, birthday: Cousin?) -> Html {
-  sitter = game.now.seats[game.now.seat_of(cousin)]
+  sitter = game.now.sitter(cousin)
   if not sitter.is_solid() {
     return Html.join([
       figures.gap(cousin, is_lit: false, opacity: 1.0),
@@ -186,7 +186,7 @@ fn mothers_marks(game: Strip) -> Html {
 }
 
 fn congratulation(game: Strip) -> Html {
-  mended = Cousin.all.filter(cousin => game.now.seats[game.now.seat_of(cousin)].paper is :mended)
+  mended = Cousin.all.filter(cousin => game.now.sitter(cousin).paper is :mended)
   var written =
     pencil.write(["Six went in and six came out."], note_left, footer_top + 72, 2.2, white_pencil)
   if story.sentence(mended, "has a new smile", "have new smiles") is some(remark) {

@@ -45,7 +45,7 @@ pub fn pose_at(booth: Booth, seat: Seat, birthday: Cousin?) -> Pose? {
   if birthday != wearer or booth.sight(seat) is not :seen { return none }
 
   // Heights go up by one head, so the next tallest has their face just where the hat would be.
-  for back in seat + 1..seat - rules.row_of(seat) + 3 {
+  for back in rules.seats_behind(seat) {
     is_next_tallest = Int(booth.seats[back].cousin) == Int(wearer) + 1
     if is_next_tallest and booth.sight(back) is :seen { return :tipped }
   }

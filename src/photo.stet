@@ -3,7 +3,7 @@
 import markup
 import ./figures
 import ./hat
-import ./rules { Booth, Cousin, Seat }
+import ./rules { Booth, Cousin, Lane, Seat }
 import ./shapes
 
 pub const width = 340
@@ -31,11 +31,12 @@ fn on_floor(cousin: Cousin, figure: Html) -> Html {
   "<g transform='translate(0 {height + 3 - shapes.height(cousin)})'>{figure}</g>"
 }
 
-fn lane(booth: Booth, front: Seat, birthday: Cousin?) -> Html {
+fn lane(booth: Booth, side: Lane, birthday: Cousin?) -> Html {
+  seats = rules.seats_in(side)
   var layers = List<Html>()
 
   // Tallest first, so that a smaller hole shows inside a larger.
-  holes = [front, front + 1, front + 2]
+  holes = seats
     .filter(seat => not booth.seats[seat].is_solid())
     .sorted_by(seat => -Int(booth.seats[seat].cousin))
 
@@ -45,7 +46,7 @@ fn lane(booth: Booth, front: Seat, birthday: Cousin?) -> Html {
     layers.push(on_floor(cousin, figures.gap(cousin, is_lit(booth, seat), 1.0)))
   }
 
-  for seat in reverse front..front + 3 {
+  for seat in reverse seats {
     sitter = booth.seats[seat]
     if not sitter.is_solid() {
       layers.push(on_floor(sitter.cousin, figures.cut_edge(sitter.cousin, is_lit(booth, seat))))
@@ -79,6 +80,6 @@ pub fn picture(booth: Booth, birthday: Cousin?) -> Html {
   """
     {curtain(width, height)}
     <g transform="translate(86)">{lane(booth, 0, birthday)}</g>
-    <g transform="translate(254)">{lane(booth, 3, birthday)}</g>
+    <g transform="translate(254)">{lane(booth, 1, birthday)}</g>
     """
 }

@@ -49,7 +49,7 @@ test "in every lane, the faces that the layers leave uncovered are those that th
 test "the right lane is drawn just as the left one is" {
   for booth in every_lane() {
     mirror = booth.swapped(:front_row).swapped(:middle_row).swapped(:back_row)
-    expect lane(mirror, 3, none).text() == lane(booth, 0, none).text()
+    expect lane(mirror, 1, none).text() == lane(booth, 0, none).text()
   }
 }
 
@@ -71,7 +71,7 @@ test "in every lane, a birthday adds nothing but a hat, on that cousin if they'r
       }
 
       expect lane(booth, 0, cousin).text() == expected
-      if seat < 3 { expect lane(mirror, 3, cousin).text() == expected }
+      if seat < 3 { expect lane(mirror, 1, cousin).text() == expected }
     }
   }
 }

@@ -15,13 +15,22 @@ pub fn Cousin.is_taller_than(self, other: Cousin) -> Bool { Int(self) > Int(othe
 // Seats 0 to 2 are the left lane from front to back, and 3 to 5 are the right lane.
 pub type Seat = Int where 0 <= it < 6
 
-pub fn lane_of(seat: Seat) -> Int { seat / 3 }
+// The left lane is 0, and the right is 1.
+pub type Lane = Int where 0 <= it < 2
+
+pub fn lane_of(seat: Seat) -> Lane { seat / 3 }
 pub fn row_of(seat: Seat) -> Int { seat % 3 }
 
 // The claims below are written with these two, so here is what they mean, seat by seat.
 claim every seat: Seat {
   lane_of(seat) == [0, 0, 0, 1, 1, 1][seat] and row_of(seat) == [0, 1, 2, 0, 1, 2][seat]
 }
+
+// Each lane's seats, from front to back.
+const lanes: [[Seat; 3]; 2] = [[0, 1, 2], [3, 4, 5]]
+
+pub fn seats_in(lane: Lane) -> [Seat] { lanes[lane] }
+pub fn seats_behind(seat: Seat) -> [Seat] { seats_in(lane_of(seat))[row_of(seat) + 1..] }
 
 // What may be done before a flash. Staying put swaps a seat with itself.
 pub table Swap | first: Seat | second: Seat {
@@ -99,6 +108,9 @@ pub fn Booth.seat_of(self, cousin: Cousin) -> Seat {
   @seats.find_where(sitter => sitter.cousin == cousin) else panic("every cousin has a seat")
 }
 
+// This cousin, and what has become of their paper, wherever they sit.
+pub fn Booth.sitter(self, cousin: Cousin) -> Sitter { @seats[@seat_of(cousin)] }
+
 pub fn Booth.swapped(self, swap: Swap) -> Booth {
   claim result.seats[swap.first] == @seats[swap.second]
   claim result.seats[swap.second] == @seats[swap.first]
@@ -142,7 +154,7 @@ pub fn Booth.sight(self, seat: Seat) -> Sight {
     return if @shows_face(seat) { :seen } else { :hidden }
   }
 
-  for back in seat + 1..seat - row_of(seat) + 3 {
+  for back in seats_behind(seat) {
     if sitter.cousin.is_taller_than(@seats[back].cousin) and @shows_face(back) { return :returning }
   }
 

@@ -53,8 +53,7 @@ pub fn every_ending() -> List<Sample> {
 
 fn collect_endings(edit found: Map<List<Int>, Sample>, deal: deals.Number, game: Strip) {
   fates = Cousin.all.map(cousin => {
-    2 * Int(game.now.seats[game.now.seat_of(cousin)].paper)
-      + if game.has_face_of(cousin) { 1 } else { 0 }
+    2 * Int(game.now.sitter(cousin).paper) + if game.has_face_of(cousin) { 1 } else { 0 }
   })
 
   _ = found.get_or_insert_by(fates + [game.frames.size], () => Sample { deal, game })

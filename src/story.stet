@@ -33,9 +33,10 @@ pub fn label(sitter: Sitter) -> Text {
 // The seats from above, with each cousin's height.
 pub fn seating_plan(booth: Booth) -> Text {
   cells = booth.seats.map(sitter => "{Int(sitter.cousin) + 1} {label(sitter)}")
+  (left, right) = (rules.seats_in(0), rules.seats_in(1))
   var text = ""
   for row, title in reverse ["front", "middle", "back"] {
-    text.add("  {title.pad_end(8)}{cells[row].pad_end(10)}{cells[row + 3]}\n")
+    text.add("  {title.pad_end(8)}{cells[left[row]].pad_end(10)}{cells[right[row]]}\n")
   }
 
   text

@@ -79,7 +79,7 @@ spec fn Strip.pictures(self, cousin: Cousin) -> Bool {
 pub fn Strip.saves(self, cousin: Cousin) -> Bool {
   claim result == (paper_of(@now, cousin) != :hole and @pictures(cousin))
 
-  @now.seats[@now.seat_of(cousin)].is_solid() and @has_face_of(cousin)
+  @now.sitter(cousin).is_solid() and @has_face_of(cousin)
 }
 
 pub fn Strip.outcome(self) -> Outcome {
@@ -109,7 +109,7 @@ pub fn Strip.loses_somebody(self) -> Bool {
 pub fn Strip.holes(self) -> List<Cousin> {
   claim every sitter in @now.seats { result.has(sitter.cousin) == (sitter.paper == :hole) }
 
-  Cousin.all.filter(cousin => not @now.seats[@now.seat_of(cousin)].is_solid())
+  Cousin.all.filter(cousin => not @now.sitter(cousin).is_solid())
 }
 
 // Those whose faces aren't on the strip, shortest first.
