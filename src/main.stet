@@ -9,6 +9,7 @@ import ./saving
 import ./solver
 import ./story
 import ./strip
+import ./advice
 
 // Six cousins, four flashes. Before each flash you may swap two neighbours. Anyone hidden behind a
 // taller cousin becomes a hole, until a flash catches a shorter cousin's face through them. Get
@@ -64,7 +65,7 @@ fn play(number: deals.Number, swaps: Swaps, options: PlayOptions) -> u8 {
   0
 }
 
-table spoiler(tell: Bool, nudge: Bool) -> story.Spoiler {
+table spoiler(tell: Bool, nudge: Bool) -> advice.Spoiler {
   true  | _     => :whole_move
   false | true  => :cousin
   false | false => :nothing
@@ -74,7 +75,7 @@ fn hint(number: deals.Number, swaps: Swaps, help: Help) -> u8 {
   claim never uses files
 
   game = moves.play_words(deals.deal(number), swaps) catch bad { return refuse(bad.message()) }
-  Console.print(story.hint(number, game, spoiler(help.tell, help.nudge)))
+  Console.print(advice.hint(number, game, spoiler(help.tell, help.nudge)))
   0
 }
 

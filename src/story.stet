@@ -1,7 +1,7 @@
 // What happened, in words.
 import ./hints
 import ./moves
-import ./rules { Booth, Cousin, Sitter, Swap }
+import ./rules { Booth, Cousin, Sitter }
 import ./strip { Frame, Strip }
 
 // As in "Ada, Bo and Cleo".
@@ -69,8 +69,8 @@ pub fn ending(game: Strip) -> Text {
   lines.join(" ")
 }
 
-// Returns none if the game hasn't gone wrong.
-fn blame(game: Strip) -> Text? {
+// Where the game went wrong, and whom that cost. Returns none if it hasn't gone wrong.
+pub fn blame(game: Strip) -> Text? {
   flash = try hints.wrong_flash(game)
   doomed = hints.beyond_saving(game, flash)
   cost: Text = if doomed.is_empty() {
@@ -98,39 +98,4 @@ pub fn tell(game: Strip, birthday: Cousin?) -> Text {
   // An unfinished game may have gone wrong too, but saying so would spoil it.
   if game.outcome() is :lost and blame(game) is some(line) { text.add("\n{line}") }
   text
-}
-
-// How much of the best move a hint gives away.
-pub type Spoiler = nothing | cousin | whole_move
-
-fn best_frame(start: Booth, opening: [Swap]) -> Frame {
-  best = hints.best_move(start, opening) else panic("every deal can be won")
-  hints.next_frame(start, opening, best)
-}
-
-pub fn hint(deal: Int, game: Strip, spoiler: Spoiler = :nothing) -> Text {
-  if game.outcome() is :won { return "You have already won." }
-  kept = hints.kept_swaps(game)
-  var lines = List<Text>()
-  if blame(game) is some(line) {
-    command = ["play {deal}"] + moves.words_for(game)[..kept.size]
-    lines.push(line)
-    lines.push("Go back to: {command.join(" ")}")
-  } else {
-    lines.push("You can still win.")
-  }
-
-  good = hints.good_moves(game.start, kept)
-  lines.push("Good moves at flash {kept.size + 1}: {good.size} of {Swap.all.size}.")
-  match spoiler {
-    :nothing => {}
-    :cousin => {
-      (shorter, _) = moves.swapped_pair(best_frame(game.start, kept))
-        else panic("no deal has stay as a good move")
-      lines.push("Move {shorter.title}.")
-    }
-    :whole_move => lines.push("Try {moves.word_for(best_frame(game.start, kept))}.")
-  }
-
-  lines.join("\n")
 }
