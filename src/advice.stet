@@ -3,14 +3,19 @@ import ./hints
 import ./moves
 import ./rules { Booth, Swap }
 import ./story
-import ./strip { Frame, Strip }
+import ./strip { Strip }
 
 // How much of the best move a hint gives away.
 pub type Spoiler = nothing | cousin | whole_move
 
-fn best_frame(start: Booth, opening: [Swap]) -> Frame {
+// The line that gives away the best move after `opening`. It's none if nothing is to be given away.
+fn giveaway(start: Booth, opening: [Swap], spoiler: Spoiler) -> Text? {
+  if spoiler is :nothing { return none }
   best = hints.best_move(start, opening) else panic("every deal can be won")
-  hints.next_frame(start, opening, best)
+  booth = strip.play(start, opening).now
+  if spoiler is :whole_move { return "Try {moves.word_for(booth, best)}." }
+  (shorter, _) = moves.swapped_pair(booth, best) else panic("no deal has stay as a good move")
+  "Move {shorter.title}."
 }
 
 pub fn hint(deal: Int, game: Strip, spoiler: Spoiler = :nothing) -> Text {
@@ -27,15 +32,6 @@ pub fn hint(deal: Int, game: Strip, spoiler: Spoiler = :nothing) -> Text {
 
   good = hints.good_moves(game.start, kept)
   lines.push("Good moves at flash {kept.size + 1}: {good.size} of {Swap.all.size}.")
-  match spoiler {
-    :nothing => {}
-    :cousin => {
-      (shorter, _) = moves.swapped_pair(best_frame(game.start, kept))
-        else panic("no deal has stay as a good move")
-      lines.push("Move {shorter.title}.")
-    }
-    :whole_move => lines.push("Try {moves.word_for(best_frame(game.start, kept))}.")
-  }
-
+  if giveaway(game.start, kept, spoiler) is some(line) { lines.push(line) }
   lines.join("\n")
 }

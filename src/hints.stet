@@ -2,7 +2,7 @@
 import ./moves
 import ./rules { Booth, Cousin, Swap }
 import ./solver { can_save, can_win, is_savable, is_winnable, winning_plans }
-import ./strip { Frame, Strip, flash_count, play }
+import ./strip { Strip, flash_count, play }
 
 // The first flash whose move wasn't good, counting from 1. It's none if they all were.
 pub fn wrong_flash(game: Strip) -> Int? {
@@ -60,13 +60,6 @@ pub fn good_moves(start: Booth, opening: [Swap]) -> List<Swap> {
   Swap.all.filter(swap => can_win(start, opening + [swap]))
 }
 
-// The picture that this swap would make next.
-pub fn next_frame(start: Booth, opening: [Swap], swap: Swap) -> Frame {
-  require opening.size < flash_count
-
-  Frame { swap, booth: play(start, opening).now.swapped(swap) }
-}
-
 fn plans_left(start: Booth, opening: [Swap], swap: Swap) -> Size {
   claim (result > 0) == is_winnable(start, opening + [swap])
 
@@ -86,8 +79,9 @@ pub fn best_move(start: Booth, opening: [Swap]) -> Swap? {
     }
   }
 
+  booth = play(start, opening).now
   good_moves(start, opening).min_by(swap => {
-    (-plans_left(start, opening, swap), moves.word_for(next_frame(start, opening, swap)))
+    (-plans_left(start, opening, swap), moves.word_for(booth, swap))
   })
 }
 

@@ -106,23 +106,25 @@ pub fn play_words(start: Booth, words: [Text]) -> Strip {
   game
 }
 
-// The two cousins who changed places for this picture, the shorter first.
-pub fn swapped_pair(frame: strip.Frame) -> (Cousin, Cousin)? {
-  claim (result is none) == (frame.swap == :stay)
+// The two cousins who change places, the shorter first. They're the same two whether `booth` is
+// from just before the swap or just after it.
+pub fn swapped_pair(booth: Booth, swap: Swap) -> (Cousin, Cousin)? {
+  claim (result is none) == (swap == :stay)
   claim if result is some((one, other)) {
-    Int(one) < Int(other)
-      and frame.booth.swapped(frame.swap).seat_of(one) == frame.booth.seat_of(other)
+    Int(one) < Int(other) and booth.swapped(swap).seat_of(one) == booth.seat_of(other)
   }
 
-  if frame.swap is :stay { return none }
-  one = frame.booth.seats[frame.swap.first].cousin
-  other = frame.booth.seats[frame.swap.second].cousin
+  if swap is :stay { return none }
+  one = booth.seats[swap.first].cousin
+  other = booth.seats[swap.second].cousin
   if one.is_taller_than(other) { (other, one) } else { (one, other) }
 }
 
-pub fn word_for(frame: strip.Frame) -> Text {
-  if swapped_pair(frame) is some((one, other)) { "{one.name}-{other.name}" } else { "stay" }
+pub fn word_for(booth: Booth, swap: Swap) -> Text {
+  if swapped_pair(booth, swap) is some((one, other)) { "{one.name}-{other.name}" } else { "stay" }
 }
 
 // The words that would play this strip again.
-pub fn words_for(game: Strip) -> List<Text> { game.frames.map(frame => word_for(frame)) }
+pub fn words_for(game: Strip) -> List<Text> {
+  game.frames.map(frame => word_for(frame.booth, frame.swap))
+}

@@ -43,7 +43,7 @@ pub fn seating_plan(booth: Booth) -> Text {
 }
 
 pub fn swap_sentence(frame: Frame) -> Text {
-  (one, other) = moves.swapped_pair(frame) else return "Nobody moves."
+  (one, other) = moves.swapped_pair(frame.booth, frame.swap) else return "Nobody moves."
   "{one.title} and {other.title} swap."
 }
 
@@ -79,7 +79,8 @@ pub fn blame(game: Strip) -> Text? {
     "Nothing could save {names(doomed, "or")}."
   }
 
-  "It went wrong at flash {flash} ({moves.word_for(game.frames[flash - 1])}). {cost}"
+  frame = game.frames[flash - 1]
+  "It went wrong at flash {flash} ({moves.word_for(frame.booth, frame.swap)}). {cost}"
 }
 
 pub fn greeting(cousin: Cousin) -> Text { "Happy birthday, {cousin.title}." }
