@@ -23,13 +23,41 @@ spec fn number_of(plan: Plan) -> Int {
   Int(plan[0]) * 512 + Int(plan[1]) * 64 + Int(plan[2]) * 8 + Int(plan[3])
 }
 
+// Every plan, once each. A proof can't see how a constant was made, so this type tells it.
+type Catalogue { plans: List<Plan> }
+  claim every plan: Plan { @plans.has(plan) }
+  claim every a in 0..@plans.size {
+    every b in 0..a { @plans[a] != @plans[b] }
+  }
+
+// It's made when the program is built, and every search goes through it in order.
+const catalogue = Catalogue.new()
+
+fn Catalogue.new() -> Catalogue {
+  var plans = List<Plan>()
+  for number in 0..plan_count {
+    invariant every plan: Plan { plans.has(plan) == (number_of(plan) < number) }
+
+    // Each candidate is new, since those that are listed all have lower numbers.
+    invariant every a in 0..plans.size {
+      every b in 0..a { plans[a] != plans[b] }
+    }
+
+    candidate = numbered_plan(number)
+    prove every plan: Plan { (number_of(plan) == number) == (plan == candidate) }
+    plans.push(candidate)
+  }
+
+  Catalogue { plans }
+}
+
 fn wins(start: Booth, plan: Plan) -> Bool {
   claim result == (play(start, plan).outcome() == :won)
 
   play(start, plan).outcome() is :won
 }
 
-// Those that begin with the swaps in `opening`.
+// Returns the plans that begin with the swaps in `opening`, and win from these seats.
 pub fn winning_plans(start: Booth, opening: [Swap] = []) -> List<Plan> {
   claim every plan: Plan {
     result.has(plan) == (plan.starts_with(opening) and wins(start, plan))
@@ -40,24 +68,7 @@ pub fn winning_plans(start: Booth, opening: [Swap] = []) -> List<Plan> {
     every b in 0..a { result[a] != result[b] }
   }
 
-  var plans = List<Plan>()
-  for number in 0..plan_count {
-    invariant every plan: Plan {
-      plans.has(plan)
-        == (number_of(plan) < number and plan.starts_with(opening) and wins(start, plan))
-    }
-
-    // Each candidate is new, since those that are listed all have lower numbers.
-    invariant every a in 0..plans.size {
-      every b in 0..a { plans[a] != plans[b] }
-    }
-
-    candidate = numbered_plan(number)
-    prove every plan: Plan { (number_of(plan) == number) == (plan == candidate) }
-    if candidate.starts_with(opening) and wins(start, candidate) { plans.push(candidate) }
-  }
-
-  plans
+  catalogue.plans.filter(plan => plan.starts_with(opening) and wins(start, plan))
 }
 
 // Whether some way of playing on from `opening` wins.
@@ -81,19 +92,7 @@ pub spec fn is_savable(start: Booth, opening: [Swap], cousin: Cousin) -> Bool {
 pub fn can_save(start: Booth, opening: [Swap], cousin: Cousin) -> Bool {
   claim result == is_savable(start, opening, cousin)
 
-  for number in 0..plan_count {
-    invariant every plan: Plan {
-      if number_of(plan) < number and plan.starts_with(opening) {
-        not play(start, plan).saves(cousin)
-      }
-    }
-
-    candidate = numbered_plan(number)
-    prove every plan: Plan { (number_of(plan) == number) == (plan == candidate) }
-    if candidate.starts_with(opening) and play(start, candidate).saves(cousin) { return true }
-  }
-
-  false
+  catalogue.plans.any(plan => plan.starts_with(opening) and play(start, plan).saves(cousin))
 }
 
 pub type Verdict =
