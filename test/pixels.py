@@ -16,6 +16,8 @@ import sys
 from concurrent.futures import ThreadPoolExecutor
 from pathlib import Path
 
+import chromium
+
 PAGE = """<!doctype html><body style="margin: 0"><div id="desk"></div><pre id="verdict"></pre>
 <script src="pixels.js"></script><script>checkAll(GAMES)</script>"""
 
@@ -123,8 +125,7 @@ def agrees(number, share):
     page = Path(f"page-{number}.html").resolve()
     page.write_text(PAGE.replace("GAMES", json.dumps(share)))
     checked = subprocess.run(
-        ["chromium", "--headless", "--no-sandbox", "--disable-gpu", f"--user-data-dir=profile-{number}",
-         "--virtual-time-budget=600000", "--dump-dom", page.as_uri()],
+        chromium.command(f"profile-{number}", "--virtual-time-budget=600000", "--dump-dom", page.as_uri()),
         capture_output=True, text=True, check=True, timeout=300,
     ).stdout
     verdict = re.search(r'<pre id="verdict">(.*?)</pre>', checked, re.S)[1]
@@ -132,9 +133,7 @@ def agrees(number, share):
     return verdict == f"{len(share)} agree"
 
 
-if not shutil.which("chromium"):
-    Path(os.environ["SKIP_FILE"]).write_text("there's no chromium to draw the pictures")
-    sys.exit()
+chromium.skip_if_missing("draw the pictures")
 
 played = list(games())
 

@@ -8,13 +8,15 @@ import base64
 import json
 import os
 import re
-import shutil
+import shlex
 import signal
 import subprocess
 import sys
 import time
 import zlib
 from pathlib import Path
+
+import chromium
 
 WIDTH, HEIGHT = 1500, 1020
 MARGIN = 72 / 2.54  # Chromium's usual centimetre. Lengths on paper are in points.
@@ -39,9 +41,9 @@ class Browser:
     """One tab, driven by the DevTools protocol, which Chromium speaks on descriptors 3 and 4."""
 
     def __init__(self):
+        command = shlex.join(chromium.command("profile", "--remote-debugging-pipe"))
         self.process = subprocess.Popen(
-            "exec chromium --headless --no-sandbox --disable-gpu --user-data-dir=profile"
-            " --remote-debugging-pipe 3<&0 4>&1 >/dev/null 2>&1",
+            f"exec {command} 3<&0 4>&1 >/dev/null 2>&1",
             shell=True, stdin=subprocess.PIPE, stdout=subprocess.PIPE,
         )
         self.unread, self.session = b"", {}
@@ -164,9 +166,7 @@ def faults(browser, number, game):
             yield f"play {game}, on {sheet}: {fault}"
 
 
-if not shutil.which("chromium"):
-    Path(os.environ["SKIP_FILE"]).write_text("there's no chromium to print the pages")
-    sys.exit()
+chromium.skip_if_missing("print the pages")
 
 signal.alarm(300)  # Chromium ends when its pipe closes.
 browser = Browser()
