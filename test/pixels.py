@@ -13,6 +13,7 @@ import re
 import shutil
 import subprocess
 import sys
+from collections import namedtuple
 from concurrent.futures import ThreadPoolExecutor
 from pathlib import Path
 
@@ -25,6 +26,9 @@ COUSINS = ["ada", "bo", "cleo", "dev", "edie", "fitz"]  # Shortest first.
 
 # The seats are numbered as `deal` lists them: the back row first, and left before right.
 NEIGHBOURS = [(0, 1), (2, 3), (4, 5), (0, 2), (2, 4), (1, 3), (3, 5)]
+
+# What the story says of one flash. Each field is a set of names.
+Flash = namedtuple("Flash", "seen hidden returning")
 
 
 def booth(*arguments):
@@ -45,6 +49,25 @@ def named(pattern, line):
     return set(re.split(", | and ", found[1].lower())) if found else set()
 
 
+def read_story(story):
+    """Each flash that the story tells of, and the number of the one that it blames, if any."""
+    flashes = [
+        Flash(
+            seen=named(r"Seen: (.*?)\.", line),
+            hidden=named(r"([^. ][^.]*) (?:is|are) hidden", line),
+            returning=named(r"([^. ][^.]*) comes? back", line),
+        )
+        for line in re.findall(r"^Flash \d: (.*)", story, re.M)
+    ]
+    blame = re.search(r"^It went wrong at flash (\d)", story, re.M)
+    return flashes, blame and int(blame[1])
+
+
+def read_seats(shown):
+    """The cousins in what `deal` printed, seat by seat."""
+    return re.findall(r"\d ([a-z]+)", shown.lower().split("\n", 1)[1])
+
+
 def hole_look(seats, at, holes, returning):
     """How README.md says that this seat's hole looks, if it is one."""
     name = seats[at]
@@ -56,59 +79,77 @@ def hole_look(seats, at, holes, returning):
     return "dashed" if any(COUSINS.index(other) > COUSINS.index(name) for other in in_front) else "dark"
 
 
-def game(deal, start, swaps, birthday=None):
-    arguments = ["play", deal, *swaps] + (["--birthday", birthday] if birthday else [])
-    played = booth(*arguments, "-o", "-")
-    lines = re.findall(r"^Flash \d: (.*)", played.stderr, re.M)
-    assert len(lines) == len(swaps)
-    seats, holes, came_back, flashes = list(start), set(), set(), []
-    for swap, line in zip(swaps, lines):
+def expected_looks(start, swaps, flashes, birthday):
+    """How each seat has to look in each picture, and each cousin in the line-up, if there is one."""
+    seats, holes, came_back, faces, pictures = list(start), set(), set(), set(), []
+    for swap, flash in zip(swaps, flashes):
         if swap != "stay":
             a, b = map(seats.index, swap.split("-"))
             seats[a], seats[b] = seats[b], seats[a]
-        seen = named(r"Seen: (.*?)\.", line)
-        returning = named(r"([^. ][^.]*) comes? back", line)
-        flashes.append([
+        pictures.append([
             {
                 "name": name,
                 "lane": at % 2,
-                "is_seen": name in seen,
+                "is_seen": name in flash.seen,
                 "has_birthday": name == birthday,
                 "came_back": name in came_back,
-                "hole": hole_look(seats, at, holes, returning),
+                "hole": hole_look(seats, at, holes, flash.returning),
             }
             for at, name in enumerate(seats)
         ])
-        holes = holes - returning | named(r"([^. ][^.]*) (?:is|are) hidden", line)
-        came_back |= returning
-    faces = {seat["name"] for flash in flashes for seat in flash if seat["is_seen"]}
+        holes = holes - flash.returning | flash.hidden
+        came_back |= flash.returning
+        faces |= flash.seen
     line_up = {name: "hole" if name in holes else "face" if name in faces else "back" for name in COUSINS}
-    blame = re.search(r"^It went wrong at flash (\d)", played.stderr, re.M)
+    return pictures, line_up if len(swaps) == 4 else {}
+
+
+def game(deal, start, swaps, birthday=None):
+    """One game as pixels.js takes it: the page, and what the story says that the page has to show."""
+    arguments = ["play", str(deal), *swaps] + (["--birthday", birthday] if birthday else [])
+    title = " ".join(arguments)
+    played = booth(*arguments, "-o", "-")
+    flashes, wrong_flash = read_story(played.stderr)
+    assert len(flashes) == len(swaps), f"{title}: the story has {len(flashes)} flashes"
+    pictures, line_up = expected_looks(start, swaps, flashes, birthday)
     return {
-        "title": " ".join(arguments),
+        "title": title,
         "svg": played.stdout,
-        "flashes": flashes,
-        "line_up": line_up if len(swaps) == 4 else {},
+        "flashes": pictures,
+        "line_up": line_up,
         "birthday": birthday,
-        "wrong_flash": blame and int(blame[1]),
+        "wrong_flash": wrong_flash,
+        "whole_page": deal % 5 == 1,
     }
 
 
-def games():
+def start_and_win(deal):
+    """A deal's seats, and the swaps of its first solution."""
+    return read_seats(booth("deal", str(deal)).stdout), booth("solve", str(deal)).stdout.splitlines()[0].split()
+
+
+def games_of_every_deal():
     rng = random.Random(6)
-    for number in range(1, 68):
-        deal = str(number)
-        start = re.findall(r"\d ([a-z]+)", booth("deal", deal).stdout.lower().split("\n", 1)[1])
-        win = booth("solve", deal).stdout.splitlines()[0].split()
-        plans = [win] + [list(random_swaps(start, rng)) for _ in range(3)] + [win[:number % 4]]
-        if number == 1:  # Cleo comes back too late for a picture, which random games seldom manage.
-            plans.append(["cleo-edie", "bo-ada", "fitz-cleo", "bo-cleo"])
-            yield game(deal, start, plans[-1], "cleo") | {"whole_page": True}
-            plans += [win[:good] + ["stay"] * (4 - good) for good in range(4)]  # A cross by each picture.
-        for swaps in plans:
-            yield game(deal, start, swaps) | {"whole_page": number % 5 == 1}
-        for turn, swaps in enumerate(plans[:2], number):
-            yield game(deal, start, swaps, COUSINS[turn % 6]) | {"whole_page": number % 5 == 1}
+    for deal in range(1, 68):
+        start, win = start_and_win(deal)
+        random_games = [list(random_swaps(start, rng)) for _ in range(3)]
+        for swaps in [win, *random_games, win[:deal % 4]]:
+            yield game(deal, start, swaps)
+        for turn, swaps in enumerate([win, random_games[0]], deal):
+            yield game(deal, start, swaps, COUSINS[turn % 6])
+
+
+def rare_games():
+    """Games of the first deal that do what random ones seldom manage."""
+    start, win = start_and_win(1)
+
+    # Cleo comes back too late for a picture, so her back is turned in the line-up.
+    for birthday in [None, "cleo"]:
+        yield game(1, start, ["cleo-edie", "bo-ada", "fitz-cleo", "bo-cleo"], birthday)
+
+    # A cross under each picture.
+    for good in range(4):
+        yield game(1, start, win[:good] + ["stay"] * (4 - good))
 
 
 def hat_places(played):
@@ -118,6 +159,42 @@ def hat_places(played):
             lane = {COUSINS.index(seat["name"]): seat for seat in flash if seat["lane"] == wearer["lane"]}
             above = lane.get(COUSINS.index(wearer["name"]) + 1)
             yield wearer["name"], above and ("face" if above["is_seen"] else above["hole"])
+
+
+def gaps_in_coverage(played):
+    """The games have to reach every kind of thing that is checked. This says where they don't."""
+    seats = [seat for each in played for flash in each["flashes"] for seat in flash]
+    pages = [each for each in played if each["whole_page"]]
+    hats = list(hat_places(played))
+    cards = [(page["birthday"], page["line_up"][page["birthday"]]) for page in pages if page["birthday"]]
+    hole_looks, line_up_looks = {None, "lit", "dashed", "dark"}, {"hole", "face", "back"}
+
+    for subject, wanted, reached in [
+        ("looks of a hole", hole_looks,
+         {seat["hole"] for seat in seats}),
+        ("cousins seen with a new smile", set(COUSINS[1:5]),
+         {seat["name"] for seat in seats if seat["is_seen"] and seat["came_back"]}),
+        ("looks in the line-up", line_up_looks,
+         {look for page in pages for look in page["line_up"].values()}),
+        ("flashes with the cross", {None, 1, 2, 3, 4},
+         {page["wrong_flash"] for page in pages}),
+        ("cousins in a hat with nobody just above it", set(COUSINS),
+         {name for name, above in hats if above is None}),
+        ("cousins in a hat that's tipped for a face", set(COUSINS[:5]),
+         {name for name, above in hats if above == "face"}),
+        ("things just above a hat", hole_looks | {"face"},
+         {above for _, above in hats}),
+        ("looks of a birthday cousin who isn't seen", hole_looks,
+         {seat["hole"] for seat in seats if seat["has_birthday"] and not seat["is_seen"]}),
+        ("looks of a birthday cousin in the line-up", line_up_looks,
+         {look for _, look in cards}),
+        ("cousins in a hat in the line-up", set(COUSINS),
+         {name for name, look in cards if look != "hole"}),
+    ]:
+        for missing in wanted - reached:
+            yield f"Of the {subject}, no game has {missing!r}."
+        for extra in reached - wanted:
+            yield f"Of the {subject}, a game has {extra!r}, which none should."
 
 
 def agrees(number, share):
@@ -135,21 +212,9 @@ def agrees(number, share):
 
 chromium.skip_if_missing("draw the pictures")
 
-played = list(games())
-
-# The games have to reach every kind of thing that is checked.
-seats = [seat for each in played for flash in each["flashes"] for seat in flash]
-assert {seat["hole"] for seat in seats} == {None, "lit", "dashed", "dark"}
-assert {seat["name"] for seat in seats if seat["is_seen"] and seat["came_back"]} == set(COUSINS[1:5])
-assert {look for each in played if each["whole_page"] for look in each["line_up"].values()} == {"hole", "face", "back"}
-assert {each["wrong_flash"] for each in played if each["whole_page"]} == {None, 1, 2, 3, 4}
-assert {name for name, above in hat_places(played) if above is None} == set(COUSINS)
-assert {name for name, above in hat_places(played) if above == "face"} == set(COUSINS[:5])
-assert {above for _, above in hat_places(played)} == {None, "face", "lit", "dashed", "dark"}
-assert {seat["hole"] for seat in seats if seat["has_birthday"] and not seat["is_seen"]} == {None, "lit", "dashed", "dark"}
-cards = [(each["birthday"], each["line_up"][each["birthday"]]) for each in played if each["whole_page"] and each["birthday"]]
-assert {look for _, look in cards} == {"hole", "face", "back"}
-assert {name for name, look in cards if look != "hole"} == set(COUSINS)
+played = [*rare_games(), *games_of_every_deal()]
+if gaps := list(gaps_in_coverage(played)):
+    sys.exit("\n".join(gaps))
 
 shutil.copy(Path(__file__).with_name("pixels.js"), "pixels.js")
 third = len(played) // 3
