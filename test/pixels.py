@@ -7,6 +7,7 @@ are checked for every fifth deal. The first deal also has a game that goes wrong
 Each deal's win and first random game are played again as birthdays, for the cousins in turn.
 """
 import json
+import math
 import os
 import random
 import re
@@ -21,6 +22,8 @@ import chromium
 
 PAGE = """<!doctype html><body style="margin: 0"><div id="desk"></div><pre id="verdict"></pre>
 <script src="pixels.js"></script><script>checkAll(GAMES)</script>"""
+
+BROWSERS = 4  # They share the games, to keep this script under a minute.
 
 COUSINS = ["ada", "bo", "cleo", "dev", "edie", "fitz"]  # Shortest first.
 
@@ -217,7 +220,8 @@ if gaps := list(gaps_in_coverage(played)):
     sys.exit("\n".join(gaps))
 
 shutil.copy(Path(__file__).with_name("pixels.js"), "pixels.js")
-third = len(played) // 3
+size = math.ceil(len(played) / BROWSERS)
+shares = [played[at:at + size] for at in range(0, len(played), size)]
 with ThreadPoolExecutor() as browsers:
-    verdicts = list(browsers.map(agrees, range(3), [played[:third], played[third:-third], played[-third:]]))
+    verdicts = list(browsers.map(agrees, range(len(shares)), shares))
 sys.exit(not all(verdicts))
